@@ -1,0 +1,18 @@
+# Notes
+
+## Open questions about the spec
+- **Does a single position have a direction?** Here it doesn't. Forward or reversed, it gives the
+  same answer, so it's reported as forward, and it joins a neighbor that runs either way. A user
+  whose positions have an orientation of their own, as bases of DNA do, would want it kept.
+- **May a pair be inserted again?** Here it's refused like any other overlap, even if it agrees
+  with what's in the map.
+
+## Rules that must always hold
+1. No position on either side is mapped twice.
+2. Translating there and back returns the original.
+3. An insert maps exactly the positions that I named and leaves the rest alone. One that's refused
+   changes nothing.
+4. The pieces and gaps of a translated range add up to its length, and say the same as translating
+   each of its positions.
+5. Neighboring pieces that continue each other are joined, whatever order I inserted them in.
+6. A composed map gives the same answers as using its parts in turn.

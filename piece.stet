@@ -1,0 +1,48 @@
+// A pair of equally long ranges, whose positions are matched one to one.
+
+import ./range { Range }
+
+// In a reversed piece, the first position of one range goes with the last of the other.
+pub type Direction = forward | reversed
+
+// A piece is never empty. A single position gives the same answer in both directions, so it's
+// always called forward, and two pieces are then equal exactly when they map the same positions
+// to the same places.
+pub data Piece { from: Range, to: Range, direction: Direction }
+  where from.start < from.end
+    and from.end - from.start == to.end - to.start
+    and (from.end - from.start > 1 or direction is :forward)
+
+pub Piece is Shown {
+  fn text(self) -> Text {
+    match @direction {
+      :forward => "{@from} -> {@to}"
+      :reversed => "{@from} -> {@to} reversed"
+    }
+  }
+}
+
+internal fn Piece.new(from: Range, to: Range, direction: Direction) -> Piece {
+  require from.start < from.end and from.end - from.start == to.end - to.start
+
+  Piece { from, to, direction: if from.length() == 1 { :forward } else { direction } }
+}
+
+// Returns where a position goes, or none if it's outside the piece.
+pub fn Piece.translate(self, position: Int) -> Int? {
+  if @from.has(position) { @image(position) } else { none }
+}
+
+// Returns the piece that undoes this one.
+pub fn Piece.inverse(self) -> Piece { Piece { from: @to, to: @from, direction: @direction } }
+
+fn Piece.image(self, position: Int) -> Int {
+  require @from.start <= position < @from.end
+
+  // The offset can be too large for an Int, though the answer never is.
+  offset = i128(position) - @from.start
+  match @direction {
+    :forward => Int(@to.start + offset)
+    :reversed => Int(@to.end - offset - 1)
+  }
+}

@@ -1,0 +1,33 @@
+// A stretch of consecutive integers.
+
+// The positions from start up to, but not including, end.
+pub data Range { start: Int, end: Int } where start <= end
+
+pub Range is Shown {
+  fn text(self) -> Text { "{@start}..{@end}" }
+}
+
+pub fn Range.new(start: Int, end: Int) -> Range {
+  require start <= end
+
+  Range { start, end }
+}
+
+// Makes a range from numbers that nothing has checked yet. Returns none if end is before start.
+pub fn Range.checked(start: Int, end: Int) -> Range? {
+  if start <= end { Range { start, end } } else { none }
+}
+
+// This isn't an Int, because the widest ranges have more positions than an Int can count.
+pub fn Range.length(self) -> u64 { u64(i128(@end) - @start) }
+
+pub fn Range.is_empty(self) -> Bool { @start == @end }
+
+pub fn Range.has(self, position: Int) -> Bool { @start <= position < @end }
+
+// Returns the positions that are in both ranges, or none if there aren't any.
+pub fn Range.overlap(self, other: Range) -> Range? {
+  start = max(@start, other.start)
+  end = min(@end, other.end)
+  if start < end { Range { start, end } } else { none }
+}

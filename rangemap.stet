@@ -3,9 +3,51 @@
 
 pub module
 
+import ./index { Index }
 import ./piece
 import ./range
 
 pub type Range = range.Range
 pub type Direction = piece.Direction
 pub type Piece = piece.Piece
+
+// Both indexes hold every piece, each from its own side, so the two directions are equally fast.
+pub type RangeMap { by_source: Index, by_target: Index }
+
+// A taken range is the first stretch of the new one that a piece already covers.
+pub type InsertError = unequal_lengths | source_taken(Range) | target_taken(Range)
+
+pub InsertError is Shown {
+  fn text(self) -> Text {
+    match self {
+      :unequal_lengths => "the source and target ranges differ in length"
+      :source_taken(taken) => "source positions {taken} are already mapped"
+      :target_taken(taken) => "target positions {taken} are already mapped"
+    }
+  }
+}
+
+// Returns a map in which nothing is mapped.
+pub fn RangeMap.new() -> RangeMap { RangeMap { by_source: Index(), by_target: Index() } }
+
+// Maps the positions of source to those of target. If it fails, the map is unchanged.
+pub fn RangeMap.insert(edit self, source: Range, target: Range, direction: Direction = :forward)
+    fails InsertError {
+  if source.length() != target.length() { fail :unequal_lengths }
+  if @by_source.first_taken(source) is some(taken) { fail :source_taken(taken) }
+  if @by_target.first_taken(target) is some(taken) { fail :target_taken(taken) }
+  if source.is_empty() { return }
+
+  added = Piece(source, target, direction)
+  @by_source.add(added)
+  @by_target.add(added.inverse())
+}
+
+// Returns where a source position goes, or none if it isn't mapped.
+pub fn RangeMap.to_target(self, position: Int) -> Int? { @by_source.translate(position) }
+
+// Returns where a target position came from, or none if it isn't mapped.
+pub fn RangeMap.to_source(self, position: Int) -> Int? { @by_target.translate(position) }
+
+// Returns the pieces from source to target, in source order.
+pub fn RangeMap.pieces(self) -> List<Piece> { @by_source.pieces() }

@@ -1,0 +1,34 @@
+// One direction of a map: pieces that don't overlap, in order of the positions that they come from.
+
+import sorted { SortedMap }
+import ./piece { Piece }
+import ./range { Range }
+
+// A piece's key is the end of its `from` range, so the first key above a position belongs to the
+// only piece that could hold it.
+internal type Index { by_end: SortedMap<Int, Piece> }
+
+internal fn Index.new() -> Index { Index { by_end: SortedMap.new() } }
+
+internal fn Index.pieces(self) -> List<Piece> { @by_end.values() }
+
+internal fn Index.translate(self, position: Int) -> Int? {
+  piece = try @piece_at_or_after(position)
+  piece.translate(position)
+}
+
+// Returns the first stretch of the range that a piece covers, or none if all of it is free.
+internal fn Index.first_taken(self, range: Range) -> Range? {
+  piece = try @piece_at_or_after(range.start)
+  piece.from.overlap(range)
+}
+
+// Adds a piece whose `from` range is free.
+internal fn Index.add(edit self, piece: Piece) { _ = @by_end.put(piece.from.end, piece) }
+
+// Returns the piece that holds the position, or else the next one.
+fn Index.piece_at_or_after(self, position: Int) -> Piece? {
+  var later = @by_end.iter().greater_than(position)
+  entry = try later.next()
+  entry.value
+}

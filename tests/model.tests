@@ -1,0 +1,58 @@
+// A slow, plain model of a map, which lists every pair of positions. It calls nothing of the
+// package's, so that the two can't share a mistake.
+
+import rangemap { Direction, Range, RangeMap }
+
+// The lines are short, so that generated pairs often touch or overlap.
+pub type Start = Int where -6 <= it <= 6
+pub type Length = Int where 0 <= it <= 4
+pub data Pair { source: Start, target: Start, length: Length, direction: Direction }
+
+// These are just outside what a Pair can reach.
+pub const lowest = -7
+pub const highest = 11
+
+pub data Model { links: List<(Int, Int)> = [] }
+
+pub fn Model.to_target(self, position: Int) -> Int? {
+  link = try @links.first_where(((source, _)) => source == position)
+  link.1
+}
+
+pub fn Model.to_source(self, position: Int) -> Int? {
+  link = try @links.first_where(((_, target)) => target == position)
+  link.0
+}
+
+// Returns false if the pair is refused.
+pub fn Model.insert(edit self, pair: Pair) -> Bool {
+  var added = List<(Int, Int)>()
+  for step in 0..pair.length {
+    source = pair.source + step
+    target = pair.target + if pair.direction is :forward { step } else { pair.length - 1 - step }
+    if @to_target(source) is not none or @to_source(target) is not none { return false }
+    added.push((source, target))
+  }
+
+  @links.append(added)
+  true
+}
+
+// Inserts the pairs into both a map and a model, and expects them to refuse the same ones.
+pub fn build(pairs: [Pair]) -> (RangeMap, Model) {
+  var map = RangeMap(), model = Model {}
+  for pair in pairs {
+    source = Range(pair.source, pair.source + pair.length)
+    target = Range(pair.target, pair.target + pair.length)
+    expect (map.insert(source, target, pair.direction) succeeds) == model.insert(pair)
+  }
+
+  (map, model)
+}
+
+pub fn expect_same_positions(map: RangeMap, model: Model) {
+  for position in lowest..=highest {
+    expect map.to_target(position) == model.to_target(position)
+    expect map.to_source(position) == model.to_source(position)
+  }
+}

@@ -23,8 +23,21 @@ internal fn Index.first_taken(self, range: Range) -> Range? {
   piece.from.overlap(range)
 }
 
-// Adds a piece whose `from` range is free.
-internal fn Index.add(edit self, piece: Piece) { _ = @by_end.put(piece.from.end, piece) }
+// Adds a piece whose `from` range is free, and joins it to the neighbors that continue it.
+internal fn Index.add(edit self, piece: Piece) {
+  var whole = piece
+  if @piece_at_or_after(piece.from.end) is some(next) and whole.join(next) is some(longer) {
+    whole = longer
+  }
+
+  if @by_end.get(piece.from.start) is some(previous) and previous.join(whole) is some(longer) {
+    whole = longer
+    _ = @by_end.remove(piece.from.start)
+  }
+
+  // If the next piece was joined, it has this key, and is replaced.
+  _ = @by_end.put(whole.from.end, whole)
+}
 
 // Returns the piece that holds the position, or else the next one.
 fn Index.piece_at_or_after(self, position: Int) -> Piece? {

@@ -36,6 +36,25 @@ pub fn Piece.translate(self, position: Int) -> Int? {
 // Returns the piece that undoes this one.
 pub fn Piece.inverse(self) -> Piece { Piece { from: @to, to: @from, direction: @direction } }
 
+// Returns one piece that does the work of both, if next starts where this one ends and continues
+// it.
+internal fn Piece.join(self, next: Piece) -> Piece? {
+  if @from.end != next.from.start { return none }
+
+  from = Range(@from.start, next.from.end)
+  if @can_run(:forward) and next.can_run(:forward) and @to.end == next.to.start {
+    Piece(from, Range(@to.start, next.to.end), :forward)
+  } else if @can_run(:reversed) and next.can_run(:reversed) and next.to.end == @to.start {
+    Piece(from, Range(next.to.start, @to.end), :reversed)
+  } else {
+    none
+  }
+}
+
+fn Piece.can_run(self, direction: Direction) -> Bool {
+  @direction == direction or @from.length() == 1
+}
+
 fn Piece.image(self, position: Int) -> Int {
   require @from.start <= position < @from.end
 

@@ -49,5 +49,5 @@ pub fn RangeMap.to_target(self, position: Int) -> Int? { @by_source.translate(po
 // Returns where a target position came from, or none if it isn't mapped.
 pub fn RangeMap.to_source(self, position: Int) -> Int? { @by_target.translate(position) }
 
-// Returns the pieces from source to target, in source order.
+// Returns the pieces from source to target, in source order. No piece continues the one before it.
 pub fn RangeMap.pieces(self) -> List<Piece> { @by_source.pieces() }

@@ -1,5 +1,5 @@
 import rangemap { InsertError, Range, RangeMap }
-import ./model { Pair, build, expect_same_positions }
+import ./model { Pair, build, expect_same }
 
 fn two_pieces() -> RangeMap {
   var map = RangeMap()
@@ -55,7 +55,7 @@ test "a stretch can move from one end of the line to the other" {
   expect map.to_target(high) is none and map.to_source(high) is none
 }
 
-test "inserts and positions agree with the model" (pairs: List<Pair>) {
+test "inserts, pieces and positions agree with the model" (pairs: List<Pair>) {
   (map, model) = build(pairs)
-  expect_same_positions(map, model)
+  expect_same(map, model)
 }

@@ -1,7 +1,7 @@
 // A slow, plain model of a map, which lists every pair of positions. It calls nothing of the
 // package's, so that the two can't share a mistake.
 
-import rangemap { Direction, Range, RangeMap }
+import rangemap { Direction, Piece, Range, RangeMap }
 
 // The lines are short, so that generated pairs often touch or overlap.
 pub type Start = Int where -6 <= it <= 6
@@ -38,6 +38,32 @@ pub fn Model.insert(edit self, pair: Pair) -> Bool {
   true
 }
 
+// A piece goes on for as long as neighboring positions have neighboring images.
+pub fn Model.pieces(self) -> List<Piece> {
+  var runs = List<List<(Int, Int)>>()
+  for (source, target) in @links.sorted() {
+    if edit runs.last() is some(run) and is_next_to(run[run.size - 1], (source, target)) {
+      run.push((source, target))
+    } else {
+      runs.push([(source, target)])
+    }
+  }
+
+  runs.map(run => piece_between(run[0], run[run.size - 1]))
+}
+
+fn is_next_to(link: (Int, Int), next: (Int, Int)) -> Bool {
+  next.0 == link.0 + 1 and (next.1 - link.1).abs() == 1
+}
+
+fn piece_between(first: (Int, Int), last: (Int, Int)) -> Piece {
+  Piece {
+    from: Range { start: first.0, end: last.0 + 1 },
+    to: Range { start: min(first.1, last.1), end: max(first.1, last.1) + 1 },
+    direction: if last.1 < first.1 { :reversed } else { :forward },
+  }
+}
+
 // Inserts the pairs into both a map and a model, and expects them to refuse the same ones.
 pub fn build(pairs: [Pair]) -> (RangeMap, Model) {
   var map = RangeMap(), model = Model {}
@@ -50,7 +76,8 @@ pub fn build(pairs: [Pair]) -> (RangeMap, Model) {
   (map, model)
 }
 
-pub fn expect_same_positions(map: RangeMap, model: Model) {
+pub fn expect_same(map: RangeMap, model: Model) {
+  expect map.pieces() == model.pieces()
   for position in lowest..=highest {
     expect map.to_target(position) == model.to_target(position)
     expect map.to_source(position) == model.to_source(position)

@@ -1,6 +1,7 @@
 // One direction of a map: pieces that don't overlap, in order of the positions that they come from.
 
 import sorted { SortedMap }
+import ./part { Part }
 import ./piece { Piece }
 import ./range { Range }
 
@@ -15,6 +16,19 @@ internal fn Index.pieces(self) -> List<Piece> { @by_end.values() }
 internal fn Index.translate(self, position: Int) -> Int? {
   piece = try @piece_at_or_after(position)
   piece.translate(position)
+}
+
+internal fn Index.translate_range(self, range: Range) -> List<Part> {
+  var parts = List<Part>(), reached = range.start
+  for entry in @by_end.iter().greater_than(range.start) {
+    piece = entry.value.clip(range) else break
+    if reached < piece.from.start { parts.push(:gap(Range(reached, piece.from.start))) }
+    parts.push(:mapped(piece))
+    reached = piece.from.end
+  }
+
+  if reached < range.end { parts.push(:gap(Range(reached, range.end))) }
+  parts
 }
 
 // Returns the first stretch of the range that a piece covers, or none if all of it is free.

@@ -36,6 +36,12 @@ pub fn Piece.translate(self, position: Int) -> Int? {
 // Returns the piece that undoes this one.
 pub fn Piece.inverse(self) -> Piece { Piece { from: @to, to: @from, direction: @direction } }
 
+// Returns what's left of the piece if it only maps positions in the range, or none if nothing is.
+internal fn Piece.clip(self, range: Range) -> Piece? {
+  from = try @from.overlap(range)
+  Piece(from, @image_of_range(from), @direction)
+}
+
 // Returns one piece that does the work of both, if next starts where this one ends and continues
 // it.
 internal fn Piece.join(self, next: Piece) -> Piece? {
@@ -64,4 +70,12 @@ fn Piece.image(self, position: Int) -> Int {
     :forward => Int(@to.start + offset)
     :reversed => Int(@to.end - offset - 1)
   }
+}
+
+fn Piece.image_of_range(self, range: Range) -> Range {
+  require @from.start <= range.start < range.end <= @from.end
+
+  first = @image(range.start)
+  last = @image(range.end - 1)
+  Range(min(first, last), max(first, last) + 1)
 }

@@ -4,12 +4,14 @@
 pub module
 
 import ./index { Index }
+import ./part
 import ./piece
 import ./range
 
 pub type Range = range.Range
 pub type Direction = piece.Direction
 pub type Piece = piece.Piece
+pub type Part = part.Part
 
 // Both indexes hold every piece, each from its own side, so the two directions are equally fast.
 pub type RangeMap { by_source: Index, by_target: Index }
@@ -48,6 +50,17 @@ pub fn RangeMap.to_target(self, position: Int) -> Int? { @by_source.translate(po
 
 // Returns where a target position came from, or none if it isn't mapped.
 pub fn RangeMap.to_source(self, position: Int) -> Int? { @by_target.translate(position) }
+
+// Splits a source range into mapped pieces and gaps, in source order.
+pub fn RangeMap.range_to_target(self, range: Range) -> List<Part> {
+  @by_source.translate_range(range)
+}
+
+// Splits a target range into mapped pieces and gaps, in target order. Each piece's `from` is on the
+// target line, and its `to` is on the source line.
+pub fn RangeMap.range_to_source(self, range: Range) -> List<Part> {
+  @by_target.translate_range(range)
+}
 
 // Returns the pieces from source to target, in source order. No piece continues the one before it.
 pub fn RangeMap.pieces(self) -> List<Piece> { @by_source.pieces() }

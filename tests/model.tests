@@ -1,7 +1,7 @@
 // A slow, plain model of a map, which lists every pair of positions. It calls nothing of the
 // package's, so that the two can't share a mistake.
 
-import rangemap { Direction, Piece, Range, RangeMap }
+import rangemap { Direction, Part, Piece, Range, RangeMap }
 
 // The lines are short, so that generated pairs often touch or overlap.
 pub type Start = Int where -6 <= it <= 6
@@ -36,6 +36,32 @@ pub fn Model.insert(edit self, pair: Pair) -> Bool {
 
   @links.append(added)
   true
+}
+
+pub fn Model.inverse(self) -> Model {
+  Model { links: @links.map(((source, target)) => (target, source)) }
+}
+
+pub fn Model.range_to_target(self, start: Int, end: Int) -> List<Part> {
+  inside = Model { links: @links.filter(((source, _)) => start <= source < end) }
+  pieces = inside.pieces()
+  var parts = List<Part>()
+  for position in start..end {
+    if pieces.first_where(piece => piece.from.start == position) is some(piece) {
+      parts.push(:mapped(piece))
+    }
+
+    if @to_target(position) is not none { continue }
+    var gap_start = position
+    if parts.last() is some(:gap(gap)) {
+      gap_start = gap.start
+      _ = parts.pop()
+    }
+
+    parts.push(:gap(Range { start: gap_start, end: position + 1 }))
+  }
+
+  parts
 }
 
 // A piece goes on for as long as neighboring positions have neighboring images.
@@ -77,7 +103,9 @@ pub fn build(pairs: [Pair]) -> (RangeMap, Model) {
 }
 
 pub fn expect_same(map: RangeMap, model: Model) {
+  everything = Range(lowest, highest)
   expect map.pieces() == model.pieces()
+  expect map.range_to_source(everything) == model.inverse().range_to_target(lowest, highest)
   for position in lowest..=highest {
     expect map.to_target(position) == model.to_target(position)
     expect map.to_source(position) == model.to_source(position)

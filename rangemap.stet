@@ -16,6 +16,15 @@ pub type Part = part.Part
 // Both indexes hold every piece, each from its own side, so the two directions are equally fast.
 pub type RangeMap { by_source: Index, by_target: Index }
 
+// Joined pieces are the same however a map was built, so maps that give the same answers are equal.
+pub RangeMap is Equal {
+  fn equals(self, other: RangeMap) -> Bool { @pieces() == other.pieces() }
+}
+
+pub RangeMap is Shown {
+  fn text(self) -> Text { "{@pieces()}" }
+}
+
 // A taken range is the first stretch of the new one that a piece already covers.
 pub type InsertError = unequal_lengths | source_taken(Range) | target_taken(Range)
 
@@ -64,3 +73,9 @@ pub fn RangeMap.range_to_source(self, range: Range) -> List<Part> {
 
 // Returns the pieces from source to target, in source order. No piece continues the one before it.
 pub fn RangeMap.pieces(self) -> List<Piece> { @by_source.pieces() }
+
+// Returns the map from target to source. It takes constant time, unless the caller goes on using
+// this map, which then has to be copied.
+pub fn RangeMap.inverse(take self) -> RangeMap {
+  RangeMap { by_source: @by_target, by_target: @by_source }
+}

@@ -1,0 +1,39 @@
+import rangemap { Range, RangeMap }
+import ./model { Pair, build, expect_same }
+
+test "the inverse swaps the two sides, and is a map of its own" {
+  var map = RangeMap()
+  map.insert(Range(0, 2), Range(20, 22))
+  map.insert(Range(5, 8), Range(10, 13), :reversed)
+  var inverse = map.inverse()
+  inverse.insert(Range(22, 24), Range(2, 4))
+  expect "{inverse}" == "[10..13 -> 5..8 reversed, 20..24 -> 0..4]"
+  expect "{map}" == "[0..2 -> 20..22, 5..8 -> 10..13 reversed]"
+}
+
+test "the inverse agrees with the model, and inverts back" (pairs: List<Pair>) {
+  (map, model) = build(pairs)
+  expect_same(map.inverse(), model.inverse())
+  expect map.inverse().inverse() == map
+}
+
+test "maps are equal when they give the same answers" (left: List<Pair>, right: List<Pair>) {
+  (left_map, left_model) = build(left)
+  (right_map, right_model) = build(right)
+  expect (left_map == right_map) == (left_model.links.sorted() == right_model.links.sorted())
+}
+
+test "large maps are equal whatever order they were built in" {
+  var ascending = RangeMap(), descending = RangeMap()
+  for at in 0..2000 {
+    ascending.insert(Range(at, at + 1), Range(2 * at, 2 * at + 1))
+  }
+
+  for at in reverse 0..2000 {
+    descending.insert(Range(at, at + 1), Range(2 * at, 2 * at + 1))
+  }
+
+  expect ascending == descending
+  descending.insert(Range(-1, 0), Range(-1, 0))
+  expect ascending != descending
+}

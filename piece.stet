@@ -42,6 +42,14 @@ internal fn Piece.clip(self, range: Range) -> Piece? {
   Piece(from, @image_of_range(from), @direction)
 }
 
+// Returns the piece that goes through this one and then through next, for the positions that get
+// through both. Returns none if there aren't any.
+internal fn Piece.then(self, next: Piece) -> Piece? {
+  middle = try @to.overlap(next.from)
+  direction: Direction = if @direction == next.direction { :forward } else { :reversed }
+  Piece(@inverse().image_of_range(middle), next.image_of_range(middle), direction)
+}
+
 // Returns one piece that does the work of both, if next starts where this one ends and continues
 // it.
 internal fn Piece.join(self, next: Piece) -> Piece? {

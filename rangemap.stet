@@ -49,7 +49,11 @@ pub fn RangeMap.insert(edit self, source: Range, target: Range, direction: Direc
   if @by_target.first_taken(target) is some(taken) { fail :target_taken(taken) }
   if source.is_empty() { return }
 
-  added = Piece(source, target, direction)
+  @add(Piece(source, target, direction))
+}
+
+// Adds a piece that's free on both sides.
+fn RangeMap.add(edit self, added: Piece) {
   @by_source.add(added)
   @by_target.add(added.inverse())
 }
@@ -78,4 +82,27 @@ pub fn RangeMap.pieces(self) -> List<Piece> { @by_source.pieces() }
 // this map, which then has to be copied.
 pub fn RangeMap.inverse(take self) -> RangeMap {
   RangeMap { by_source: @by_target, by_target: @by_source }
+}
+
+// Returns the map that goes through this one and then through next. A position that falls into a
+// gap in either isn't mapped.
+pub fn RangeMap.then(self, next: RangeMap) -> RangeMap {
+  var composed = RangeMap()
+  for first in @pieces() {
+    for step in next.range_to_target(first.to) {
+      if step is :mapped(second) and first.then(second) is some(both) { composed.add(both) }
+    }
+  }
+
+  composed
+}
+
+// Returns the map that goes through each of the chain's in turn, from the first to the last. An
+// empty chain leaves every position where it is.
+pub fn compose(chain: [RangeMap]) -> RangeMap {
+  line = Range(Int.min_value(), Int.max_value())
+  var composed = RangeMap()
+  composed.add(Piece(line, line, :forward))
+  for map in chain { composed = composed.then(map) }
+  composed
 }

@@ -42,6 +42,10 @@ pub fn Model.inverse(self) -> Model {
   Model { links: @links.map(((source, target)) => (target, source)) }
 }
 
+pub fn Model.then(self, next: Model) -> Model {
+  Model { links: @links.filter_map(((source, middle)) => (source, try next.to_target(middle))) }
+}
+
 pub fn Model.range_to_target(self, start: Int, end: Int) -> List<Part> {
   inside = Model { links: @links.filter(((source, _)) => start <= source < end) }
   pieces = inside.pieces()

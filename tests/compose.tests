@@ -1,0 +1,58 @@
+import rangemap { Direction, Range, RangeMap, compose }
+import ./model { Pair, build, expect_same }
+
+fn single(source: Range, target: Range, direction: Direction) -> RangeMap {
+  var map = RangeMap()
+  map.insert(source, target, direction)
+  map
+}
+
+test "only the positions that get through both maps are mapped" {
+  first = single(Range(0, 10), Range(100, 110), :reversed)
+  second = single(Range(107, 120), Range(7, 20), :forward)
+  expect "{first.then(second)}" == "[0..3 -> 7..10 reversed]"
+  expect second.then(first).pieces() == single(Range(107, 110), Range(100, 103), :reversed).pieces()
+  expect first.then(first) == RangeMap()
+}
+
+test "two reversals cancel" {
+  mirror = single(Range(0, 10), Range(0, 10), :reversed)
+  expect "{mirror.then(mirror)}" == "[0..10 -> 0..10]"
+}
+
+test "a shuffle and its inverse compose into one piece" {
+  var shuffle = RangeMap()
+  shuffle.insert(Range(0, 3), Range(7, 10))
+  shuffle.insert(Range(3, 4), Range(0, 1))
+  shuffle.insert(Range(4, 10), Range(1, 7), :reversed)
+  expect "{shuffle.then(shuffle.inverse())}" == "[0..10 -> 0..10]"
+}
+
+test "an empty chain leaves every position where it is" {
+  position = each(Int.min_value(), -1, 0, Int.max_value() - 1)
+  expect compose([]).to_target(position) == position
+}
+
+test "maps of the whole line compose" {
+  line = Range(Int.min_value(), Int.max_value())
+  mirror = single(line, line, :reversed)
+  expect compose([mirror, mirror]) == compose([])
+  expect compose([mirror, mirror, mirror]) == mirror
+}
+
+test "two maps compose as their models do" (first: List<Pair>, second: List<Pair>) {
+  (first_map, first_model) = build(first)
+  (second_map, second_model) = build(second)
+  expect_same(first_map.then(second_map), first_model.then(second_model))
+}
+
+test "a chain composes as its models do" (first: List<Pair>, rest: List<List<Pair>>) {
+  (first_map, first_model) = build(first)
+  var chain: List<RangeMap> = [first_map], expected = first_model
+  for pairs in rest {
+    (map, model) = build(pairs)
+    chain.push(map)
+    expected = expected.then(model)
+    expect_same(compose(chain), expected)
+  }
+}

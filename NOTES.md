@@ -16,3 +16,11 @@
    each of its positions.
 5. Neighboring pieces that continue each other are joined, whatever order I inserted them in.
 6. A composed map gives the same answers as using its parts in turn.
+
+## Other rules
+- Inserting two empty ranges succeeds and maps nothing. An empty range translates to no parts.
+- An insert with several faults reports the lengths first, then the source, then the target. A taken
+  range is the lowest stretch of the new range that one piece already covers.
+- A piece of one position is reported as forward, even if it was cut from a reversed piece.
+- A range leaves out its end, so the largest Int is the one position that can never be mapped.
+- An empty chain composes to the map that leaves every other position where it is.

@@ -1,0 +1,45 @@
+// Times each call on maps of a million pieces, which are inserted in a random order.
+
+import random
+import rangemap { Direction, Range, RangeMap }
+
+const piece_count = 1_000_000
+
+// Cuts a line into blocks of ten positions, shuffles them, and reverses about half.
+fn shuffled_blocks(edit rng: random.Rng) -> RangeMap {
+  var sources = List.filled_by(piece_count, block => block * 10)
+  var targets = copy sources
+  rng.shuffle(edit sources)
+  rng.shuffle(edit targets)
+
+  var map = RangeMap()
+  for at, source in sources {
+    direction: Direction = if rng.below(2) == 0 { :forward } else { :reversed }
+    map.insert(Range(source, source + 10), Range(targets[at], targets[at] + 10), direction)
+  }
+
+  map
+}
+
+fn timed<T: Owned, E>(label: Str, work: fn() -> T fails E) -> T fails E {
+  start = Clock.monotonic()
+  outcome = work()
+  Console.print("{label}: {(Clock.monotonic() - start).ms()} ms")
+  outcome
+}
+
+fn main() {
+  var rng = random.new(1)
+  line = Range(0, piece_count * 10)
+  map = timed("a million inserts", () => shuffled_blocks(edit rng))
+  other = shuffled_blocks(edit rng)
+
+  positions = List.filled_by(piece_count, _ => rng.below(line.end))
+  mapped = timed("a million positions", () => positions.count(at => map.to_target(at) is not none))
+  parts = timed("the whole line", () => map.range_to_source(line))
+  composed = timed("composing two maps", () => map.then(other))
+  undone = timed("composing with the inverse", () => map.then(map.inverse()))
+
+  Console.print("{mapped} positions mapped, {parts.size} parts, {composed.pieces().size} composed")
+  Console.print("there and back: {undone}")
+}

@@ -30,14 +30,29 @@ internal fn Piece.new(from: Range, to: Range, direction: Direction) -> Piece {
 
 // Returns where a position goes, or none if it's outside the piece.
 pub fn Piece.translate(self, position: Int) -> Int? {
+  claim every image: Int { (result == image) == @maps(position, image) }
+
   if @from.has(position) { @image(position) } else { none }
 }
 
 // Returns the piece that undoes this one.
-pub fn Piece.inverse(self) -> Piece { Piece { from: @to, to: @from, direction: @direction } }
+pub fn Piece.inverse(self) -> Piece {
+  claim every position: Int {
+    every image: Int { result.maps(image, position) == @maps(position, image) }
+  }
+
+  Piece { from: @to, to: @from, direction: @direction }
+}
 
 // Returns what's left of the piece if it only maps positions in the range, or none if nothing is.
 internal fn Piece.clip(self, range: Range) -> Piece? {
+  claim every position: Int {
+    every image: Int {
+      (result is some(inside) and inside.maps(position, image))
+        == (range.has(position) and @maps(position, image))
+    }
+  }
+
   from = try @from.overlap(range)
   Piece(from, @image_of_range(from), @direction)
 }
@@ -45,6 +60,13 @@ internal fn Piece.clip(self, range: Range) -> Piece? {
 // Returns the piece that goes through this one and then through next, for the positions that get
 // through both. Returns none if there aren't any.
 internal fn Piece.then(self, next: Piece) -> Piece? {
+  claim every position: Int {
+    every image: Int {
+      (result is some(both) and both.maps(position, image))
+        == (@from.has(position) and next.maps(@exact_image(position), image))
+    }
+  }
+
   middle = try @to.overlap(next.from)
   direction: Direction = if @direction == next.direction { :forward } else { :reversed }
   Piece(@inverse().image_of_range(middle), next.image_of_range(middle), direction)
@@ -53,6 +75,16 @@ internal fn Piece.then(self, next: Piece) -> Piece? {
 // Returns one piece that does the work of both, if next starts where this one ends and continues
 // it.
 internal fn Piece.join(self, next: Piece) -> Piece? {
+  claim if result is some(both) {
+    every position: Int {
+      every image: Int {
+        both.maps(position, image) == (@maps(position, image) or next.maps(position, image))
+      }
+    }
+  }
+
+  claim (result is not none) == next.continues(self)
+
   if @from.end != next.from.start { return none }
 
   from = Range(@from.start, next.from.end)
@@ -86,4 +118,26 @@ fn Piece.image_of_range(self, range: Range) -> Range {
   first = @image(range.start)
   last = @image(range.end - 1)
   Range(min(first, last), max(first, last) + 1)
+}
+
+// The claims are written in terms of these definitions, which are never compiled.
+
+pub spec fn Piece.maps(self, position: Int, image: Int) -> Bool {
+  @from.start <= position < @from.end and image == @exact_image(position)
+}
+
+pub spec fn Piece.exact_image(self, position: Int) -> Int {
+  match @direction {
+    :forward => @to.start + (position - @from.start)
+    :reversed => @to.start + (@from.end - 1 - position)
+  }
+}
+
+// Whether this piece starts where the previous one ends, and takes its next step: on to the
+// neighboring image, without turning back over either piece.
+pub spec fn Piece.continues(self, previous: Piece) -> Bool {
+  step = @exact_image(@from.start) - previous.exact_image(previous.from.end - 1)
+  previous.from.end == @from.start
+    and (step == 1 or step == -1)
+    and (previous.to.end <= @to.start or @to.end <= previous.to.start)
 }

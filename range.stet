@@ -19,7 +19,11 @@ pub fn Range.checked(start: Int, end: Int) -> Range? {
 }
 
 // This isn't an Int, because the widest ranges have more positions than an Int can count.
-pub fn Range.length(self) -> u64 { u64(i128(@end) - @start) }
+pub fn Range.length(self) -> u64 {
+  claim result == @end - @start
+
+  u64(i128(@end) - @start)
+}
 
 pub fn Range.is_empty(self) -> Bool { @start == @end }
 
@@ -27,6 +31,10 @@ pub fn Range.has(self, position: Int) -> Bool { @start <= position < @end }
 
 // Returns the positions that are in both ranges, or none if there aren't any.
 pub fn Range.overlap(self, other: Range) -> Range? {
+  claim every position: Int {
+    (result is some(both) and both.has(position)) == (@has(position) and other.has(position))
+  }
+
   start = max(@start, other.start)
   end = min(@end, other.end)
   if start < end { Range { start, end } } else { none }

@@ -3,6 +3,8 @@
 
 pub module
 
+must only panic explicitly
+
 import ./index { Index }
 import ./part
 import ./piece

@@ -8,12 +8,43 @@ import ./range { Range }
 // A piece's key is the end of its `from` range, so the first key above a position belongs to the
 // only piece that could hold it.
 internal type Index { by_end: SortedMap<Int, Piece> }
+  claim @by_end.is_valid()
+  claim every entry in @by_end.entries() { entry.key == entry.value.from.end }
 
-internal fn Index.new() -> Index { Index { by_end: SortedMap.new() } }
+  // No two pieces overlap, and none continues another.
+  claim every early in @by_end.entries() {
+    every late in @by_end.entries() {
+      if early.key < late.key { is_apart(early.value, late.value) }
+    }
+  }
 
-internal fn Index.pieces(self) -> List<Piece> { @by_end.values() }
+internal fn Index.new() -> Index {
+  claim every position: Int {
+    every image: Int { not result.maps(position, image) }
+  }
+
+  Index { by_end: SortedMap.new() }
+}
+
+internal fn Index.pieces(self) -> List<Piece> {
+  claim every position: Int {
+    every image: Int {
+      @maps(position, image) == any piece in result { piece.maps(position, image) }
+    }
+  }
+
+  claim every late in 0..result.size {
+    every early in 0..late { is_apart(result[early], result[late]) }
+  }
+
+  proof @by_end.is_ascending_when_valid()
+  @by_end.values()
+}
 
 internal fn Index.translate(self, position: Int) -> Int? {
+  claim every image: Int { (result == image) == @maps(position, image) }
+  claim if result is some(image) { @maps(position, image) }
+
   piece = try @piece_at_or_after(position)
   piece.translate(position)
 }
@@ -33,29 +64,105 @@ internal fn Index.translate_range(self, range: Range) -> List<Part> {
 
 // Returns the first stretch of the range that a piece covers, or none if all of it is free.
 internal fn Index.first_taken(self, range: Range) -> Range? {
+  claim (result is none) == @is_free(range)
+  claim if result is some(taken) {
+    range.has(taken.start) and @translate(taken.start) is not none
+  }
+
   piece = try @piece_at_or_after(range.start)
   piece.from.overlap(range)
 }
 
 // Adds a piece whose `from` range is free, and joins it to the neighbors that continue it.
 internal fn Index.add(edit self, piece: Piece) {
+  proved require @is_free(piece.from)
+  claim every position: Int {
+    every image: Int {
+      @maps(position, image) == ((old self).maps(position, image) or piece.maps(position, image))
+    }
+  }
+
   var whole = piece
   if @piece_at_or_after(piece.from.end) is some(next) and whole.join(next) is some(longer) {
     whole = longer
+    @discard(next)
+  }
+
+  prove whole.from.start == piece.from.start
+  prove every entry in @by_end.entries() {
+    entry.key <= whole.from.start or is_apart(whole, entry.value)
   }
 
   if @by_end.get(piece.from.start) is some(previous) and previous.join(whole) is some(longer) {
     whole = longer
-    _ = @by_end.remove(piece.from.start)
+    @discard(previous)
   }
 
-  // If the next piece was joined, it has this key, and is replaced.
-  _ = @by_end.put(whole.from.end, whole)
+  prove every entry in @by_end.entries() {
+    if entry.key <= piece.from.start {
+      is_apart(entry.value, whole)
+    } else {
+      is_apart(whole, entry.value)
+    }
+  }
+
+  @store(whole)
+}
+
+fn Index.store(edit self, piece: Piece) {
+  proved require every entry in @by_end.entries() {
+    is_apart(entry.value, piece) or is_apart(piece, entry.value)
+  }
+
+  claim every position: Int {
+    every image: Int {
+      @maps(position, image) == ((old self).maps(position, image) or piece.maps(position, image))
+    }
+  }
+
+  _ = @by_end.put(piece.from.end, piece)
+}
+
+fn Index.discard(edit self, piece: Piece) {
+  proved require any entry in @by_end.entries() { entry.value == piece }
+  claim sorted.lost_only(@by_end.entries(), (old @by_end).entries(), piece.from.end)
+  claim every position: Int {
+    every image: Int {
+      (old self).maps(position, image) == (@maps(position, image) or piece.maps(position, image))
+    }
+  }
+
+  _ = @by_end.remove(piece.from.end)
 }
 
 // Returns the piece that holds the position, or else the next one.
 fn Index.piece_at_or_after(self, position: Int) -> Piece? {
+  claim if result is some(piece) {
+    position < piece.from.end and any entry in @by_end.entries() { entry.value == piece }
+  }
+
+  claim every entry in @by_end.entries() {
+    if position < entry.key { result is some(piece) and piece.from.end <= entry.key }
+  }
+
   var later = @by_end.iter().greater_than(position)
   entry = try later.next()
   entry.value
+}
+
+// The claims are written in terms of these definitions, which are never compiled.
+
+internal spec fn Index.maps(self, position: Int, image: Int) -> Bool {
+  opaque
+  any entry in @by_end.entries() { entry.value.maps(position, image) }
+}
+
+internal spec fn Index.is_free(self, range: Range) -> Bool {
+  every entry in @by_end.entries() {
+    max(entry.value.from.start, range.start) >= min(entry.value.from.end, range.end)
+  }
+}
+
+spec fn is_apart(early: Piece, late: Piece) -> Bool {
+  early.from.end <= late.from.start and not late.continues(early)
 }

@@ -84,6 +84,17 @@ internal fn Piece.join(self, next: Piece) -> Piece? {
   }
 
   claim (result is not none) == next.continues(self)
+  claim if result is some(both) {
+    both.from.start == @from.start and both.from.end == next.from.end
+  }
+
+  // Joining two pieces doesn't make any third one joinable.
+  claim if result is some(both) {
+    every other: Piece {
+      (if both.continues(other) { @continues(other) })
+        and (if other.continues(both) { other.continues(next) })
+    }
+  }
 
   if @from.end != next.from.start { return none }
 

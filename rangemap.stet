@@ -17,6 +17,11 @@ pub type Part = part.Part
 
 // Both indexes hold every piece, each from its own side, so the two directions are equally fast.
 pub type RangeMap { by_source: Index, by_target: Index }
+  claim every source: Int {
+    every target: Int {
+      @by_source.maps(source, target) == @by_target.maps(target, source)
+    }
+  }
 
 // Joined pieces are the same however a map was built, so maps that give the same answers are equal.
 pub RangeMap is Equal {
@@ -41,11 +46,35 @@ pub InsertError is Shown {
 }
 
 // Returns a map in which nothing is mapped.
-pub fn RangeMap.new() -> RangeMap { RangeMap { by_source: Index(), by_target: Index() } }
+pub fn RangeMap.new() -> RangeMap {
+  claim every position: Int { result.to_target(position) is none }
+
+  RangeMap { by_source: Index(), by_target: Index() }
+}
 
 // Maps the positions of source to those of target. If it fails, the map is unchanged.
 pub fn RangeMap.insert(edit self, source: Range, target: Range, direction: Direction = :forward)
     fails InsertError {
+  claim succeeds
+    == (source.length() == target.length()
+      and (every position in source.start..source.end { (old self).to_target(position) is none })
+      and (every position in target.start..target.end { (old self).to_source(position) is none }))
+
+  claim if succeeds {
+    every position in source.start..source.end {
+      offset = position - source.start
+      @to_target(position) is some(image)
+        and image
+          == if direction is :forward { target.start + offset } else { target.end - 1 - offset }
+    }
+  }
+
+  claim every position: Int {
+    source.has(position) or @to_target(position) == (old self).to_target(position)
+  }
+
+  claim if fails { identical(self, old self) }
+
   if source.length() != target.length() { fail :unequal_lengths }
   if @by_source.first_taken(source) is some(taken) { fail :source_taken(taken) }
   if @by_target.first_taken(target) is some(taken) { fail :target_taken(taken) }
@@ -56,6 +85,17 @@ pub fn RangeMap.insert(edit self, source: Range, target: Range, direction: Direc
 
 // Adds a piece that's free on both sides.
 fn RangeMap.add(edit self, added: Piece) {
+  proved require @by_source.is_free(added.from) and @by_target.is_free(added.to)
+  claim every position: Int {
+    @to_target(position) == (added.translate(position) else (old self).to_target(position))
+  } by {
+    prove if added.translate(position) is some(image) { @by_source.maps(position, image) }
+    prove if (old self).to_target(position) is some(image) { @by_source.maps(position, image) }
+    prove if @to_target(position) is some(image) {
+      added.maps(position, image) or (old @by_source).maps(position, image)
+    }
+  }
+
   @by_source.add(added)
   @by_target.add(added.inverse())
 }
@@ -78,11 +118,26 @@ pub fn RangeMap.range_to_source(self, range: Range) -> List<Part> {
 }
 
 // Returns the pieces from source to target, in source order. No piece continues the one before it.
-pub fn RangeMap.pieces(self) -> List<Piece> { @by_source.pieces() }
+pub fn RangeMap.pieces(self) -> List<Piece> {
+  claim every position: Int {
+    every image: Int {
+      (@to_target(position) == image) == any piece in result { piece.maps(position, image) }
+    }
+  }
+
+  claim every at in 1..result.size { result[at - 1].from.end <= result[at].from.start }
+
+  @by_source.pieces()
+}
 
 // Returns the map from target to source. It takes constant time, unless the caller goes on using
 // this map, which then has to be copied.
 pub fn RangeMap.inverse(take self) -> RangeMap {
+  claim every position: Int {
+    result.to_target(position) == (old self).to_source(position)
+      and result.to_source(position) == (old self).to_target(position)
+  }
+
   RangeMap { by_source: @by_target, by_target: @by_source }
 }
 
@@ -92,7 +147,11 @@ pub fn RangeMap.then(self, next: RangeMap) -> RangeMap {
   var composed = RangeMap()
   for first in @pieces() {
     for step in next.range_to_target(first.to) {
-      if step is :mapped(second) and first.then(second) is some(both) { composed.add(both) }
+      if step is :mapped(second) and first.then(second) is some(both) {
+        composed.insert(both.from, both.to, both.direction) catch _ {
+          panic("two one-to-one maps can't compose into pieces that overlap")
+        }
+      }
     }
   }
 

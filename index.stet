@@ -1,7 +1,7 @@
 // One direction of a map: pieces that don't overlap, in order of the positions that they come from.
 
 import sorted { SortedMap }
-import ./part { Part }
+import ./part { Part, tiles, total_length }
 import ./piece { Piece }
 import ./range { Range }
 
@@ -50,8 +50,26 @@ internal fn Index.translate(self, position: Int) -> Int? {
 }
 
 internal fn Index.translate_range(self, range: Range) -> List<Part> {
+  claim tiles(result, range.start, range.end)
+  claim total_length(result) == range.end - range.start
+  claim every part in result { @agrees_with(part) }
+
   var parts = List<Part>(), reached = range.start
   for entry in @by_end.iter().greater_than(range.start) {
+    invariant range.start <= reached <= range.end
+    invariant tiles(parts, range.start, reached) and total_length(parts) == reached - range.start
+    invariant every part in parts { @agrees_with(part) }
+    invariant _rest.is_valid() and not _rest.is_reversed()
+    invariant every later in _rest.remaining() {
+      sorted.has_entry(@by_end.entries(), later)
+        and later.key > range.start
+        and (reached == range.start or reached <= later.value.from.start)
+    }
+
+    invariant every other in @by_end.entries() {
+      reached == range.end or other.key <= reached or _rest.remaining().has(other)
+    }
+
     piece = entry.value.clip(range) else break
     if reached < piece.from.start { parts.push(:gap(Range(reached, piece.from.start))) }
     parts.push(:mapped(piece))
@@ -155,6 +173,15 @@ fn Index.piece_at_or_after(self, position: Int) -> Piece? {
 internal spec fn Index.maps(self, position: Int, image: Int) -> Bool {
   opaque
   any entry in @by_end.entries() { entry.value.maps(position, image) }
+}
+
+internal spec fn Index.agrees_with(self, part: Part) -> Bool {
+  match part {
+    :mapped(piece) => every position in piece.from.start..piece.from.end {
+      @maps(position, piece.exact_image(position))
+    }
+    :gap(range) => @is_free(range)
+  }
 }
 
 internal spec fn Index.is_free(self, range: Range) -> Bool {

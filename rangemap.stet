@@ -6,14 +6,14 @@ pub module
 must only panic explicitly
 
 import ./index { Index }
-import ./part
+import ./part as parts { tiles, total_length }
 import ./piece
 import ./range
 
 pub type Range = range.Range
 pub type Direction = piece.Direction
 pub type Piece = piece.Piece
-pub type Part = part.Part
+pub type Part = parts.Part
 
 // Both indexes hold every piece, each from its own side, so the two directions are equally fast.
 pub type RangeMap { by_source: Index, by_target: Index }
@@ -108,12 +108,28 @@ pub fn RangeMap.to_source(self, position: Int) -> Int? { @by_target.translate(po
 
 // Splits a source range into mapped pieces and gaps, in source order.
 pub fn RangeMap.range_to_target(self, range: Range) -> List<Part> {
+  claim tiles(result, range.start, range.end) and total_length(result) == range.length()
+  claim every part in result {
+    every position in part.from().start..part.from().end {
+      @to_target(position)
+        == if part is :mapped(mapped) { mapped.translate(position) } else { none }
+    }
+  }
+
   @by_source.translate_range(range)
 }
 
 // Splits a target range into mapped pieces and gaps, in target order. Each piece's `from` is on the
 // target line, and its `to` is on the source line.
 pub fn RangeMap.range_to_source(self, range: Range) -> List<Part> {
+  claim tiles(result, range.start, range.end) and total_length(result) == range.length()
+  claim every part in result {
+    every position in part.from().start..part.from().end {
+      @to_source(position)
+        == if part is :mapped(mapped) { mapped.translate(position) } else { none }
+    }
+  }
+
   @by_target.translate_range(range)
 }
 

@@ -5,8 +5,10 @@ pub module
 
 must only panic explicitly
 
+part proofs/composition
+
 import ./index { Index }
-import ./part as parts { tiles, total_length }
+import ./part as parts { boundary, tiles, total_length }
 import ./piece
 import ./range
 
@@ -96,6 +98,12 @@ fn RangeMap.add(edit self, added: Piece) {
     }
   }
 
+  claim every source: Int {
+    every target: Int {
+      @maps(source, target) == ((old self).maps(source, target) or added.maps(source, target))
+    }
+  }
+
   @by_source.add(added)
   @by_target.add(added.inverse())
 }
@@ -160,14 +168,31 @@ pub fn RangeMap.inverse(take self) -> RangeMap {
 // Returns the map that goes through this one and then through next. A position that falls into a
 // gap in either isn't mapped.
 pub fn RangeMap.then(self, next: RangeMap) -> RangeMap {
+  claim every position: Int {
+    result.to_target(position)
+      == if @to_target(position) is some(middle) { next.to_target(middle) } else { none }
+  } by {
+    answers_in_turn(result, self, next, position)
+  }
+
   var composed = RangeMap()
-  for first in @pieces() {
-    for step in next.range_to_target(first.to) {
-      if step is :mapped(second) and first.then(second) is some(both) {
-        composed.insert(both.from, both.to, both.direction) catch _ {
-          panic("two one-to-one maps can't compose into pieces that overlap")
-        }
-      }
+  firsts = @by_source.pieces()
+  for at, first in firsts {
+    invariant has_composed(composed, self, next, firsts[..at])
+
+    steps = next.by_source.translate_range(first.to)
+    for done, step in steps {
+      invariant is_composing(
+        composed,
+        self,
+        next,
+        firsts[..at],
+        first,
+        boundary(steps, first.to.start, done),
+      )
+
+      proof step_is_sound(composed, self, next, firsts[..at], first, step)
+      if step is :mapped(second) and first.then(second) is some(both) { composed.add(both) }
     }
   }
 
@@ -177,9 +202,35 @@ pub fn RangeMap.then(self, next: RangeMap) -> RangeMap {
 // Returns the map that goes through each of the chain's in turn, from the first to the last. An
 // empty chain leaves every position where it is.
 pub fn compose(chain: [RangeMap]) -> RangeMap {
+  claim every position: Int {
+    position == Int.max_value() and chain.size == 0
+      or result.to_target(position) == in_turn(chain, position)
+  }
+
   line = Range(Int.min_value(), Int.max_value())
   var composed = RangeMap()
   composed.add(Piece(line, line, :forward))
-  for map in chain { composed = composed.then(map) }
+  for at, map in chain {
+    invariant every position: Int {
+      composed.to_target(position)
+        == if position == Int.max_value() { none } else { in_turn(chain[..at], position) }
+    }
+
+    composed = composed.then(map)
+  }
+
   composed
 }
+
+// The claims are written in terms of these definitions, which are never compiled.
+
+// Where a position ends up if it's translated by each map of the chain in turn.
+spec fn in_turn(chain: [RangeMap], position: Int) -> Int? {
+  require Int.min_value() <= position <= Int.max_value()
+  claim if result is some(image) { Int.min_value() <= image <= Int.max_value() }
+
+  last = chain.last() else return position
+  last.to_target(try in_turn(chain[..chain.size - 1], position))
+}
+
+spec fn RangeMap.maps(self, source: Int, target: Int) -> Bool { @by_source.maps(source, target) }

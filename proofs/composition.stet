@@ -1,0 +1,140 @@
+// Why `RangeMap.then` gives the same answers as its two maps do in turn. Nothing here is compiled.
+
+part of rangemap
+
+// Whether map and then next take the position to the image.
+spec fn leads_to(map: RangeMap, next: RangeMap, position: Int, image: Int) -> Bool {
+  opaque
+  any middle: Int { map.maps(position, middle) and next.maps(middle, image) }
+}
+
+spec fn is_covered(done: [Piece], position: Int) -> Bool {
+  any first in done { first.from.start <= position < first.from.end }
+}
+
+// Whether composed has the answers for the pieces that are done, and no others.
+spec fn has_composed(composed: RangeMap, map: RangeMap, next: RangeMap, done: [Piece]) -> Bool {
+  every position: Int {
+    every image: Int {
+      composed.maps(position, image)
+        == (leads_to(map, next, position, image) and is_covered(done, position))
+    }
+  }
+}
+
+// The same, partway through one more piece: for the positions that it takes to below reached.
+spec fn is_composing(
+  composed: RangeMap,
+  map: RangeMap,
+  next: RangeMap,
+  done: [Piece],
+  first: Piece,
+  reached: Int,
+) -> Bool {
+  every position: Int {
+    every image: Int {
+      composed.maps(position, image)
+        == (leads_to(map, next, position, image)
+          and (is_covered(done, position)
+            or (first.from.start <= position < first.from.end
+              and first.exact_image(position) < reached)))
+    }
+  }
+}
+
+// A step's piece has just the answers that go through that step, and there's room for it. A gap has
+// no answers.
+proof fn step_is_sound(
+  composed: RangeMap,
+  map: RangeMap,
+  next: RangeMap,
+  done: [Piece],
+  first: Piece,
+  step: Part,
+) {
+  require map.by_source.agrees_with(:mapped(first)), next.by_source.agrees_with(step)
+  require every earlier in done { earlier.from.end <= first.from.start }
+  require is_composing(composed, map, next, done, first, step.from().start)
+
+  claim every position: Int {
+    every image: Int {
+      (step is :mapped(second) and first.then(second) is some(both) and both.maps(position, image))
+        == (leads_to(map, next, position, image)
+          and first.from.has(position)
+          and step.from().start <= first.exact_image(position) < step.from().end)
+    }
+  } by {
+    answers_through(map, next, first, step, position, image)
+  }
+
+  claim if step is :mapped(second) and first.then(second) is some(both) {
+    composed.by_source.is_free(both.from) and composed.by_target.is_free(both.to)
+  }
+
+  if step is :mapped(second) and first.then(second) is some(both) {
+    if composed.by_source.first_taken(both.from) is some(taken) {
+      answers_through(map, next, first, step, taken.start, both.exact_image(taken.start))
+    }
+
+    if composed.by_target.first_taken(both.to) is some(taken)
+        and composed.to_source(taken.start) is some(earlier) {
+      position = both.inverse().exact_image(taken.start)
+      answers_through(map, next, first, step, position, taken.start)
+      prove composed.maps(earlier, taken.start)
+      leads_from_one(map, next, earlier, position, taken.start)
+    }
+  }
+}
+
+proof fn answers_through(
+  map: RangeMap,
+  next: RangeMap,
+  first: Piece,
+  step: Part,
+  position: Int,
+  image: Int,
+) {
+  require map.by_source.agrees_with(:mapped(first)), next.by_source.agrees_with(step)
+  claim (step is :mapped(second)
+      and first.then(second) is some(both)
+      and both.maps(position, image))
+    == (leads_to(map, next, position, image)
+      and first.from.has(position)
+      and step.from().start <= first.exact_image(position) < step.from().end)
+
+  if first.translate(position) is some(middle) {
+    prove map.maps(position, middle)
+    prove map.to_target(position) == middle
+    prove leads_to(map, next, position, image) == next.maps(middle, image)
+    prove next.maps(middle, image) == (next.to_target(middle) == image)
+    if step is :mapped(second) and second.translate(middle) is some(last) {
+      prove next.maps(middle, last)
+    }
+  }
+}
+
+// Two positions never lead to the same image.
+proof fn leads_from_one(map: RangeMap, next: RangeMap, one: Int, another: Int, image: Int) {
+  require leads_to(map, next, one, image), leads_to(map, next, another, image)
+  claim one == another
+
+  if next.to_source(image) is some(middle) {
+    prove map.maps(one, middle) and map.maps(another, middle)
+    prove map.to_source(middle) == one
+  }
+}
+
+proof fn answers_in_turn(composed: RangeMap, map: RangeMap, next: RangeMap, position: Int) {
+  require every image: Int {
+    composed.maps(position, image) == leads_to(map, next, position, image)
+  }
+
+  claim composed.to_target(position)
+    == if map.to_target(position) is some(middle) { next.to_target(middle) } else { none }
+
+  if map.to_target(position) is some(middle) and next.to_target(middle) is some(image) {
+    prove leads_to(map, next, position, image)
+  }
+
+  if composed.to_target(position) is some(image) { prove leads_to(map, next, position, image) }
+}

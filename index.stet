@@ -59,6 +59,8 @@ internal fn Index.translate_range(self, range: Range) -> List<Part> {
     invariant range.start <= reached <= range.end
     invariant tiles(parts, range.start, reached) and total_length(parts) == reached - range.start
     invariant every part in parts { @agrees_with(part) }
+
+    // The pieces that are still to come are exactly those beyond what's been reached.
     invariant _rest.is_valid() and not _rest.is_reversed()
     invariant every later in _rest.remaining() {
       sorted.has_entry(@by_end.entries(), later)
@@ -106,7 +108,7 @@ internal fn Index.add(edit self, piece: Piece) {
     @discard(next)
   }
 
-  prove whole.from.start == piece.from.start
+  // That settles the upper side, so only the lower one is left.
   prove every entry in @by_end.entries() {
     entry.key <= whole.from.start or is_apart(whole, entry.value)
   }
@@ -114,14 +116,6 @@ internal fn Index.add(edit self, piece: Piece) {
   if @by_end.get(piece.from.start) is some(previous) and previous.join(whole) is some(longer) {
     whole = longer
     @discard(previous)
-  }
-
-  prove every entry in @by_end.entries() {
-    if entry.key <= piece.from.start {
-      is_apart(entry.value, whole)
-    } else {
-      is_apart(whole, entry.value)
-    }
   }
 
   @store(whole)

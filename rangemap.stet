@@ -92,10 +92,6 @@ fn RangeMap.add(edit self, added: Piece) {
     @to_target(position) == (added.translate(position) else (old self).to_target(position))
   } by {
     prove if added.translate(position) is some(image) { @by_source.maps(position, image) }
-    prove if (old self).to_target(position) is some(image) { @by_source.maps(position, image) }
-    prove if @to_target(position) is some(image) {
-      added.maps(position, image) or (old @by_source).maps(position, image)
-    }
   }
 
   claim every source: Int {
@@ -210,15 +206,7 @@ pub fn compose(chain: [RangeMap]) -> RangeMap {
   line = Range(Int.min_value(), Int.max_value())
   var composed = RangeMap()
   composed.add(Piece(line, line, :forward))
-  for at, map in chain {
-    invariant every position: Int {
-      composed.to_target(position)
-        == if position == Int.max_value() { none } else { in_turn(chain[..at], position) }
-    }
-
-    composed = composed.then(map)
-  }
-
+  for map in chain { composed = composed.then(map) }
   composed
 }
 

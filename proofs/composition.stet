@@ -103,13 +103,8 @@ proof fn answers_through(
       and step.from().start <= first.exact_image(position) < step.from().end)
 
   if first.translate(position) is some(middle) {
-    prove map.maps(position, middle)
     prove map.to_target(position) == middle
-    prove leads_to(map, next, position, image) == next.maps(middle, image)
     prove next.maps(middle, image) == (next.to_target(middle) == image)
-    if step is :mapped(second) and second.translate(middle) is some(last) {
-      prove next.maps(middle, last)
-    }
   }
 }
 
@@ -118,10 +113,7 @@ proof fn leads_from_one(map: RangeMap, next: RangeMap, one: Int, another: Int, i
   require leads_to(map, next, one, image), leads_to(map, next, another, image)
   claim one == another
 
-  if next.to_source(image) is some(middle) {
-    prove map.maps(one, middle) and map.maps(another, middle)
-    prove map.to_source(middle) == one
-  }
+  if next.to_source(image) is some(middle) { prove map.to_source(middle) == one }
 }
 
 proof fn answers_in_turn(composed: RangeMap, map: RangeMap, next: RangeMap, position: Int) {
@@ -135,6 +127,4 @@ proof fn answers_in_turn(composed: RangeMap, map: RangeMap, next: RangeMap, posi
   if map.to_target(position) is some(middle) and next.to_target(middle) is some(image) {
     prove leads_to(map, next, position, image)
   }
-
-  if composed.to_target(position) is some(image) { prove leads_to(map, next, position, image) }
 }

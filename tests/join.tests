@@ -65,3 +65,15 @@ test "every way to put a pair between two others agrees with the model" {
     }
   }
 }
+
+test "thousands of scattered positions end up as one piece" {
+  count = 10_000
+  var map = RangeMap()
+  for step in 0..count {
+    position = step * 7919 % count  // 7919 is prime, so this visits every position once.
+    map.insert(Range(position, position + 1), Range(-position - 1, -position))
+  }
+
+  expect "{map}" == "[0..10000 -> -10000..0 reversed]"
+  expect "{map.inverse()}" == "[-10000..0 -> 0..10000 reversed]"
+}

@@ -72,7 +72,7 @@ pub fn RangeMap.insert(edit self, source: Range, target: Range, direction: Direc
   }
 
   claim every position: Int {
-    source.has(position) or @to_target(position) == (old self).to_target(position)
+    source.start <= position < source.end or @to_target(position) == (old self).to_target(position)
   }
 
   claim if fails { identical(self, old self) }

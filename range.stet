@@ -9,12 +9,16 @@ pub Range is Shown {
 
 pub fn Range.new(start: Int, end: Int) -> Range {
   require start <= end
+  claim result.start == start and result.end == end
 
   Range { start, end }
 }
 
 // Makes a range from numbers that nothing has checked yet. Returns none if end is before start.
 pub fn Range.checked(start: Int, end: Int) -> Range? {
+  claim (result is none) == (end < start)
+  claim if result is some(range) { range.start == start and range.end == end }
+
   if start <= end { Range { start, end } } else { none }
 }
 
@@ -25,15 +29,25 @@ pub fn Range.length(self) -> u64 {
   u64(i128(@end) - @start)
 }
 
-pub fn Range.is_empty(self) -> Bool { @start == @end }
+pub fn Range.is_empty(self) -> Bool {
+  claim result == (@length() == 0)
 
-pub fn Range.has(self, position: Int) -> Bool { @start <= position < @end }
+  @start == @end
+}
+
+pub fn Range.has(self, position: Int) -> Bool {
+  claim result == (0 <= position - @start < @length())
+
+  @start <= position < @end
+}
 
 // Returns the positions that are in both ranges, or none if there aren't any.
 pub fn Range.overlap(self, other: Range) -> Range? {
   claim every position: Int {
     (result is some(both) and both.has(position)) == (@has(position) and other.has(position))
   }
+
+  claim if result is some(both) { not both.is_empty() }
 
   start = max(@start, other.start)
   end = min(@end, other.end)

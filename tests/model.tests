@@ -1,7 +1,7 @@
 // A slow, plain model of a map, which lists every pair of positions. It calls nothing of the
 // package's, so that the two can't share a mistake.
 
-import rangemap { Direction, Part, Piece, Range, RangeMap }
+import rangemap { Direction, InsertError, Part, Piece, Range, RangeMap }
 
 // The lines are short, so that generated pairs often touch or overlap.
 pub type Start = Int where -6 <= it <= 6
@@ -24,18 +24,27 @@ pub fn Model.to_source(self, position: Int) -> Int? {
   link.0
 }
 
-// Returns false if the pair is refused.
-pub fn Model.insert(edit self, pair: Pair) -> Bool {
-  var added = List<(Int, Int)>()
-  for step in 0..pair.length {
-    source = pair.source + step
-    target = pair.target + if pair.direction is :forward { step } else { pair.length - 1 - step }
-    if @to_target(source) is not none or @to_source(target) is not none { return false }
-    added.push((source, target))
+// Returns why the ranges are refused, or none if they're inserted.
+pub fn Model.insert(edit self, source: Range, target: Range, direction: Direction) -> InsertError? {
+  length = source.end - source.start
+  if length != target.end - target.start { return :unequal_lengths }
+  if @first_taken(source) is some(taken) { return :source_taken(taken) }
+  if @inverse().first_taken(target) is some(taken) { return :target_taken(taken) }
+
+  for step in 0..length {
+    image = if direction is :forward { target.start + step } else { target.end - 1 - step }
+    @links.push((source.start + step, image))
   }
 
-  @links.append(added)
-  true
+  none
+}
+
+fn Model.first_taken(self, range: Range) -> Range? {
+  for part in @range_to_target(range.start, range.end) {
+    if part is :mapped(piece) { return piece.from }
+  }
+
+  none
 }
 
 pub fn Model.inverse(self) -> Model {
@@ -94,13 +103,25 @@ fn piece_between(first: (Int, Int), last: (Int, Int)) -> Piece {
   }
 }
 
-// Inserts the pairs into both a map and a model, and expects them to refuse the same ones.
+// Inserts into both a map and its model. If either refuses, the other has to give the same reason.
+pub fn insert_into_both(
+  edit map: RangeMap,
+  edit model: Model,
+  source: Range,
+  target: Range,
+  direction: Direction,
+) {
+  var refusal: InsertError? = none
+  map.insert(source, target, direction) catch e { refusal = e }
+  expect refusal == model.insert(source, target, direction)
+}
+
 pub fn build(pairs: [Pair]) -> (RangeMap, Model) {
   var map = RangeMap(), model = Model {}
   for pair in pairs {
     source = Range(pair.source, pair.source + pair.length)
     target = Range(pair.target, pair.target + pair.length)
-    expect (map.insert(source, target, pair.direction) succeeds) == model.insert(pair)
+    insert_into_both(edit map, edit model, source, target, pair.direction)
   }
 
   (map, model)

@@ -89,6 +89,8 @@ internal fn Index.first_taken(self, range: Range) -> Range? {
     range.has(taken.start) and @translate(taken.start) is not none
   }
 
+  claim if result is some(taken) { @is_first_taken(range, taken) }
+
   piece = try @piece_at_or_after(range.start)
   piece.from.overlap(range)
 }
@@ -182,6 +184,16 @@ internal spec fn Index.is_free(self, range: Range) -> Bool {
   every entry in @by_end.entries() {
     max(entry.value.from.start, range.start) >= min(entry.value.from.end, range.end)
   }
+}
+
+// Whether taken is all that one piece covers of the range, and the range is free below it.
+internal spec fn Index.is_first_taken(self, range: Range, taken: Range) -> Bool {
+  range.start <= taken.start < taken.end
+    and @is_free(Range { start: range.start, end: taken.start })
+    and any entry in @by_end.entries() {
+      taken.start == max(entry.value.from.start, range.start)
+        and taken.end == min(entry.value.from.end, range.end)
+    }
 }
 
 spec fn is_apart(early: Piece, late: Piece) -> Bool {

@@ -77,6 +77,13 @@ pub fn RangeMap.insert(edit self, source: Range, target: Range, direction: Direc
 
   claim if fails { identical(self, old self) }
 
+  // Of several faults, the lengths are reported first, then the source, then the target.
+  claim (fails :unequal_lengths) == (source.length() != target.length())
+  claim if fails :source_taken(taken) { @by_source.is_first_taken(source, taken) }
+  claim if fails :target_taken(taken) {
+    @by_source.is_free(source) and @by_target.is_first_taken(target, taken)
+  }
+
   if source.length() != target.length() { fail :unequal_lengths }
   if @by_source.first_taken(source) is some(taken) { fail :source_taken(taken) }
   if @by_target.first_taken(target) is some(taken) { fail :target_taken(taken) }

@@ -1,7 +1,9 @@
 // One direction of a map: pieces that don't overlap, in order of the positions that they come from.
 
+part proofs/fewest
+
 import sorted { SortedMap }
-import ./part { Part, tiles, total_length }
+import ./part { Part, boundary, tiles, total_length }
 import ./piece { Piece }
 import ./range { Range }
 
@@ -53,12 +55,14 @@ internal fn Index.translate_range(self, range: Range) -> List<Part> {
   claim tiles(result, range.start, range.end)
   claim total_length(result) == range.end - range.start
   claim every part in result { @agrees_with(part) }
+  claim every part in result { @ends_at_edge(part, range) }
 
   var parts = List<Part>(), reached = range.start
   for entry in @by_end.iter().greater_than(range.start) {
     invariant range.start <= reached <= range.end
     invariant tiles(parts, range.start, reached) and total_length(parts) == reached - range.start
     invariant every part in parts { @agrees_with(part) }
+    invariant every part in parts { @ends_at_edge(part, range) }
 
     // The pieces that are still to come are exactly those beyond what's been reached.
     invariant _rest.is_valid() and not _rest.is_reversed()
@@ -194,6 +198,35 @@ internal spec fn Index.is_first_taken(self, range: Range, taken: Range) -> Bool 
       taken.start == max(entry.value.from.start, range.start)
         and taken.end == min(entry.value.from.end, range.end)
     }
+}
+
+// Whether the parts are a right translation of the range, and no right one has fewer.
+internal spec fn Index.is_shortest_split(self, range: Range, parts: [Part]) -> Bool {
+  @can_split(range, parts) and every rival: List<Part> {
+    if @can_split(range, rival) { parts.size <= rival.size }
+  }
+}
+
+spec fn Index.can_split(self, range: Range, parts: [Part]) -> Bool {
+  tiles(parts, range.start, range.end) and every part in parts { @answers_as(part) }
+}
+
+spec fn Index.answers_as(self, part: Part) -> Bool {
+  every position in part.from().start..part.from().end {
+    @translate(position) == if part is :mapped(piece) { piece.translate(position) } else { none }
+  }
+}
+
+// Whether the part ends with the range, or else inside it at a piece's start or end.
+spec fn Index.ends_at_edge(self, part: Part, range: Range) -> Bool {
+  end = part.from().end
+  end == range.end or (end < range.end and @has_edge(end))
+}
+
+spec fn Index.has_edge(self, edge: Int) -> Bool {
+  any entry in @by_end.entries() {
+    edge == entry.value.from.start or edge == entry.value.from.end
+  }
 }
 
 spec fn is_apart(early: Piece, late: Piece) -> Bool {

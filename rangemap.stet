@@ -7,7 +7,7 @@ must only panic explicitly
 
 part proofs/composition
 
-import ./index { Index }
+import ./index { Index, has_fewest_parts }
 import ./part as parts { boundary, tiles, total_length }
 import ./piece
 import ./range
@@ -127,6 +127,10 @@ pub fn RangeMap.range_to_target(self, range: Range) -> List<Part> {
     }
   }
 
+  claim @by_source.is_shortest_split(range, result) by {
+    has_fewest_parts(@by_source, range, result)
+  }
+
   @by_source.translate_range(range)
 }
 
@@ -139,6 +143,10 @@ pub fn RangeMap.range_to_source(self, range: Range) -> List<Part> {
       @to_source(position)
         == if part is :mapped(mapped) { mapped.translate(position) } else { none }
     }
+  }
+
+  claim @by_target.is_shortest_split(range, result) by {
+    has_fewest_parts(@by_target, range, result)
   }
 
   @by_target.translate_range(range)

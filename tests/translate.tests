@@ -45,3 +45,10 @@ test "each piece of a translated range translates back to itself" (pairs: List<P
     expect map.range_to_source(piece.to) == [:mapped(piece.inverse())]
   }
 }
+
+test "pieces that touch come back with no gap between them, and joined ones come back whole" {
+  var map = recording()
+  map.insert(Range(10, 20), Range(110, 120))
+  expect "{map.range_to_target(Range(0, 30))}" == "[0..20 -> 100..120, 20..30 -> 90..100 reversed]"
+  expect "{map.range_to_source(Range(99, 111))}" == "[99..100 -> 20..21, 100..111 -> 0..11]"
+}

@@ -1,0 +1,98 @@
+// Why a translated range has as few parts as it can. It's only cut at the edges of pieces, and
+// every right answer has to be cut at those too. Nothing here is compiled.
+
+part of index
+
+internal proof fn has_fewest_parts(index: Index, range: Range, parts: [Part]) {
+  require index.is_one_to_one(), tiles(parts, range.start, range.end)
+  require every part in parts { index.agrees_with(part) and index.ends_at_edge(part, range) }
+  claim index.is_shortest_split(range, parts)
+
+  prove every part in parts { index.answers_as(part) }
+  prove every rival: List<Part> {
+    if index.can_split(range, rival) { parts.size <= rival.size }
+  } by {
+    is_no_longer(index, range, parts, rival)
+  }
+}
+
+proof fn is_no_longer(index: Index, range: Range, parts: [Part], rival: [Part]) {
+  require index.is_one_to_one(), index.can_split(range, rival)
+  require tiles(parts, range.start, range.end)
+  require every part in parts { index.ends_at_edge(part, range) }
+  claim parts.size <= rival.size
+
+  prove every part in rival { index.agrees_with(part) } by { answers_agree(index, part) }
+
+  if rival.size < parts.size { stays_ahead(index, range, parts, rival, rival.size) }
+}
+
+// The first few parts reach at least as far as the same number of a rival's.
+proof fn stays_ahead(index: Index, range: Range, parts: [Part], rival: [Part], count: Int) {
+  require index.is_one_to_one(), 0 <= count <= rival.size, count < parts.size
+  require tiles(parts, range.start, range.end), tiles(rival, range.start, range.end)
+  require every part in parts { index.ends_at_edge(part, range) }
+  require every part in rival { index.agrees_with(part) }
+  claim boundary(rival, range.start, count) <= boundary(parts, range.start, count)
+  decreases count
+
+  if count > 0 {
+    stays_ahead(index, range, parts, rival, count - 1)
+    prove parts[count - 1].from().end == parts[count].from().start
+    crosses_no_edge(index, rival[count - 1], parts[count - 1].from().end)
+  }
+}
+
+proof fn answers_agree(index: Index, part: Part) {
+  require index.answers_as(part)
+  claim index.agrees_with(part)
+
+  if part is :gap(gap) { prove index.first_taken(gap) is none }
+}
+
+proof fn crosses_no_edge(index: Index, part: Part, edge: Int) {
+  require index.is_one_to_one(), index.agrees_with(part), index.has_edge(edge)
+  claim not (part.from().start < edge < part.from().end)
+
+  if part is :mapped(piece) and piece.from.start < edge < piece.from.end {
+    early = piece_that_maps(index, edge - 1, piece.exact_image(edge - 1))
+    late = piece_that_maps(index, edge, piece.exact_image(edge))
+    prove early.from.end == edge and late.from.start == edge
+    prove is_apart(early, late)
+    share_no_image(index, early, late)
+  }
+}
+
+proof fn share_no_image(index: Index, early: Piece, late: Piece) {
+  require index.is_one_to_one(), index.holds(early), index.holds(late)
+  require early.from.end <= late.from.start
+  claim early.to.end <= late.to.start or late.to.end <= early.to.start
+
+  shared = max(early.to.start, late.to.start)
+  if early.to.has(shared) and late.to.has(shared) {
+    prove index.maps(early.inverse().exact_image(shared), shared)
+    prove index.maps(late.inverse().exact_image(shared), shared)
+  }
+}
+
+spec fn piece_that_maps(index: Index, position: Int, image: Int) -> Piece {
+  require index.maps(position, image)
+  claim index.holds(result) and result.maps(position, image)
+
+  entry = index.by_end.entries().first_where(entry => entry.value.maps(position, image)) else never
+  entry.value
+}
+
+spec fn Index.holds(self, piece: Piece) -> Bool {
+  any entry in @by_end.entries() { entry.value == piece }
+}
+
+spec fn Index.is_one_to_one(self) -> Bool {
+  every one: Int {
+    every another: Int {
+      every image: Int {
+        if @maps(one, image) and @maps(another, image) { one == another }
+      }
+    }
+  }
+}

@@ -7,7 +7,7 @@ must only panic explicitly
 
 part proofs/composition
 
-import ./index { Index, has_fewest_parts }
+import ./index { Index, has_fewest_parts, have_same_pieces, mirror_is_one_to_one }
 import ./part as parts { boundary, tiles, total_length }
 import ./piece
 import ./range
@@ -27,7 +27,17 @@ pub type RangeMap { by_source: Index, by_target: Index }
 
 // Joined pieces are the same however a map was built, so maps that give the same answers are equal.
 pub RangeMap is Equal {
-  fn equals(self, other: RangeMap) -> Bool { @pieces() == other.pieces() }
+  fn equals(self, other: RangeMap) -> Bool {
+    spec answer_alike = every position: Int { @to_target(position) == other.to_target(position) }
+    claim if result { answer_alike }
+    claim if answer_alike { result } by {
+      mirror_is_one_to_one(@by_source, @by_target)
+      mirror_is_one_to_one(other.by_source, other.by_target)
+      have_same_pieces(@by_source, other.by_source)
+    }
+
+    @pieces() == other.pieces()
+  }
 }
 
 pub RangeMap is Shown {

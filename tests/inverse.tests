@@ -1,4 +1,4 @@
-import rangemap { Range, RangeMap }
+import rangemap { Direction, Range, RangeMap }
 import ./model { Pair, build, expect_same }
 
 test "the inverse swaps the two sides, and is a map of its own" {
@@ -21,6 +21,28 @@ test "maps are equal when they give the same answers" (left: List<Pair>, right: 
   (left_map, left_model) = build(left)
   (right_map, right_model) = build(right)
   expect (left_map == right_map) == (left_model.links.sorted() == right_model.links.sorted())
+}
+
+test "maps that differ only in one piece's source, target, length or direction are unequal" {
+  shared = Pair { source: each(-6, 5), target: -6, length: 2, direction: :forward }
+  pair = Pair { source: 0, target: 0, length: 2, direction: :forward }
+  changed = each(
+    Pair { ..pair, source: 1 },
+    Pair { ..pair, target: 1 },
+    Pair { ..pair, length: 3 },
+    Pair { ..pair, length: 0 },
+    Pair { ..pair, direction: :reversed },
+  )
+
+  (left, _) = build([shared, pair])
+  (right, _) = build([shared, changed])
+  expect left != right and right != left
+}
+
+test "maps are equal whichever direction a single position was given" {
+  (forward, _) = build([Pair { source: 0, target: 3, length: 1, direction: :forward }])
+  (reversed, _) = build([Pair { source: 0, target: 3, length: 1, direction: :reversed }])
+  expect forward == reversed
 }
 
 test "large maps are equal whatever order they were built in" {

@@ -16,6 +16,7 @@ pub fn Range.new(start: Int, end: Int) -> Range {
 
 // Makes a range from numbers that nothing has checked yet. Returns none if end is before start.
 pub fn Range.checked(start: Int, end: Int) -> Range? {
+  claim never panics
   claim (result is none) == (end < start)
   claim if result is some(range) { range.start == start and range.end == end }
 

@@ -3,6 +3,7 @@
 
 pub module
 
+// A sorted map panics at 2^48 entries, so the calls that add pieces can't claim `never panics`.
 must only panic explicitly
 
 part proofs/composition
@@ -28,6 +29,9 @@ pub type RangeMap { by_source: Index, by_target: Index }
 // Joined pieces are the same however a map was built, so maps that give the same answers are equal.
 pub RangeMap is Equal {
   fn equals(self, other: RangeMap) -> Bool {
+    claim never panics
+    claim terminates
+
     spec answer_alike = every position: Int { @to_target(position) == other.to_target(position) }
     claim if result { answer_alike }
     claim if answer_alike { result } by {
@@ -67,6 +71,7 @@ pub fn RangeMap.new() -> RangeMap {
 // Maps the positions of source to those of target. If it fails, the map is unchanged.
 pub fn RangeMap.insert(edit self, source: Range, target: Range, direction: Direction = :forward)
     fails InsertError {
+  claim terminates
   claim succeeds
     == (source.length() == target.length()
       and (every position in source.start..source.end { (old self).to_target(position) is none })
@@ -122,13 +127,25 @@ fn RangeMap.add(edit self, added: Piece) {
 }
 
 // Returns where a source position goes, or none if it isn't mapped.
-pub fn RangeMap.to_target(self, position: Int) -> Int? { @by_source.translate(position) }
+pub fn RangeMap.to_target(self, position: Int) -> Int? {
+  claim never panics
+  claim terminates
+
+  @by_source.translate(position)
+}
 
 // Returns where a target position came from, or none if it isn't mapped.
-pub fn RangeMap.to_source(self, position: Int) -> Int? { @by_target.translate(position) }
+pub fn RangeMap.to_source(self, position: Int) -> Int? {
+  claim never panics
+  claim terminates
+
+  @by_target.translate(position)
+}
 
 // Splits a source range into mapped pieces and gaps, in source order.
 pub fn RangeMap.range_to_target(self, range: Range) -> List<Part> {
+  claim never panics
+  claim terminates
   claim tiles(result, range.start, range.end) and total_length(result) == range.length()
   claim every part in result {
     every position in part.from().start..part.from().end {
@@ -147,6 +164,8 @@ pub fn RangeMap.range_to_target(self, range: Range) -> List<Part> {
 // Splits a target range into mapped pieces and gaps, in target order. Each piece's `from` is on the
 // target line, and its `to` is on the source line.
 pub fn RangeMap.range_to_source(self, range: Range) -> List<Part> {
+  claim never panics
+  claim terminates
   claim tiles(result, range.start, range.end) and total_length(result) == range.length()
   claim every part in result {
     every position in part.from().start..part.from().end {
@@ -164,6 +183,8 @@ pub fn RangeMap.range_to_source(self, range: Range) -> List<Part> {
 
 // Returns the pieces from source to target, in source order. No piece continues the one before it.
 pub fn RangeMap.pieces(self) -> List<Piece> {
+  claim never panics
+  claim terminates
   claim every position: Int {
     every image: Int {
       (@to_target(position) == image) == any piece in result { piece.maps(position, image) }
@@ -178,6 +199,8 @@ pub fn RangeMap.pieces(self) -> List<Piece> {
 // Returns the map from target to source. It takes constant time, unless the caller goes on using
 // this map, which then has to be copied.
 pub fn RangeMap.inverse(take self) -> RangeMap {
+  claim never panics
+  claim terminates
   claim every position: Int {
     result.to_target(position) == (old self).to_source(position)
       and result.to_source(position) == (old self).to_target(position)
@@ -189,6 +212,7 @@ pub fn RangeMap.inverse(take self) -> RangeMap {
 // Returns the map that goes through this one and then through next. A position that falls into a
 // gap in either isn't mapped.
 pub fn RangeMap.then(self, next: RangeMap) -> RangeMap {
+  claim terminates
   claim every position: Int {
     result.to_target(position)
       == if @to_target(position) is some(middle) { next.to_target(middle) } else { none }
@@ -223,6 +247,7 @@ pub fn RangeMap.then(self, next: RangeMap) -> RangeMap {
 // Returns the map that goes through each of the chain's in turn, from the first to the last. An
 // empty chain leaves every position where it is.
 pub fn compose(chain: [RangeMap]) -> RangeMap {
+  claim terminates
   claim every position: Int {
     position == Int.max_value() and chain.size == 0
       or result.to_target(position) == in_turn(chain, position)

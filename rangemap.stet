@@ -90,6 +90,10 @@ pub fn RangeMap.insert(edit self, source: Range, target: Range, direction: Direc
     source.start <= position < source.end or @to_target(position) == (old self).to_target(position)
   }
 
+  claim every position: Int {
+    target.start <= position < target.end or @to_source(position) == (old self).to_source(position)
+  }
+
   claim if fails { identical(self, old self) }
 
   // Of several faults, the lengths are reported first, then the source, then the target.

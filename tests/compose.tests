@@ -1,9 +1,25 @@
+import random
 import rangemap { Direction, Range, RangeMap, compose }
 import ./model { Pair, build, expect_same }
 
 fn single(source: Range, target: Range, direction: Direction) -> RangeMap {
   var map = RangeMap()
   map.insert(source, target, direction)
+  map
+}
+
+// Cuts 0..length into blocks, moves them around, and reverses about half.
+fn shuffled(edit rng: random.Rng, length: Size, block_length: Size) -> RangeMap {
+  sources =
+    List.filled_by(length / block_length, at => Range(at * block_length, (at + 1) * block_length))
+  var targets = copy sources
+  rng.shuffle(edit targets)
+
+  var map = RangeMap()
+  for at, source in sources {
+    map.insert(source, targets[at], if rng.below(2) == 0 { :forward } else { :reversed })
+  }
+
   map
 }
 
@@ -31,6 +47,26 @@ test "a shuffle and its inverse compose into one piece" {
 test "an empty chain leaves every position where it is" {
   position = each(Int.min_value(), -1, 0, Int.max_value() - 1)
   expect compose([]).to_target(position) == position
+}
+
+expect compose([]).to_target(Int.max_value()) is none
+
+// Generated chains of three or more maps seldom let a position through, so this one is made of
+// shuffles.
+test "a long chain of shuffles answers as its maps do in turn" (seed: u64) {
+  var rng = random.new(seed)
+  var chain = List<RangeMap>()
+  for block_length in [5, 3, 4, 2, 6] { chain.push(shuffled(edit rng, 600, block_length)) }
+
+  composed = compose(chain)
+  for source in 0..600 {
+    var target = source
+    for map in chain {
+      target = map.to_target(target) else panic("a shuffle has no gaps")
+    }
+
+    expect composed.to_target(source) == target and composed.to_source(target) == source
+  }
 }
 
 test "maps of the whole line compose" {

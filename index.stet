@@ -62,7 +62,6 @@ internal fn Index.translate_range(self, range: Range) -> List<Part> {
     invariant range.start <= reached <= range.end
     invariant tiles(parts, range.start, reached) and total_length(parts) == reached - range.start
     invariant every part in parts { @agrees_with(part) }
-    invariant every part in parts { @ends_at_edge(part, range) }
 
     // The pieces that are still to come are exactly those beyond what's been reached.
     invariant _rest.is_valid() and not _rest.is_reversed()

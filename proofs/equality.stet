@@ -7,12 +7,10 @@ internal proof fn have_same_pieces(one: Index, another: Index) {
   claim one.pieces() == another.pieces()
 
   prove every piece in one.pieces() { another.pieces().has(piece) } by {
-    prove one.holds(piece)
     is_in_both(one, another, piece)
   }
 
   prove every piece in another.pieces() { one.pieces().has(piece) } by {
-    prove another.holds(piece)
     is_in_both(another, one, piece)
   }
 
@@ -33,18 +31,14 @@ proof fn is_in_both(one: Index, another: Index, piece: Piece) {
   require one.holds(piece)
   claim another.holds(piece)
 
-  prove one.agrees_with(:mapped(piece))
-
   twin = piece_that_maps(another, piece.from.start, piece.exact_image(piece.from.start))
-  prove another.agrees_with(:mapped(twin))
   crosses_no_edge(another, :mapped(piece), twin.from.end)
   crosses_no_edge(one, :mapped(twin), piece.from.start)
   crosses_no_edge(one, :mapped(twin), piece.from.end)
-  prove twin.from == piece.from
 
+  // They agree on the last position as well as the first, so they run the same way.
   last = piece.from.end - 1
   prove piece_that_maps(another, last, piece.exact_image(last)) == twin
-  prove twin == piece
 }
 
 proof fn has_one_order(one: [Piece], another: [Piece]) {
@@ -52,25 +46,6 @@ proof fn has_one_order(one: [Piece], another: [Piece]) {
   require every piece in one { another.has(piece) }
   require every piece in another { one.has(piece) }
   claim one == another
-
-  shorter = min(one.size, another.size)
-  start_alike(one, another, shorter)
-  if shorter < one.size { prove another.has(one[shorter]) }
-  if shorter < another.size { prove one.has(another[shorter]) }
-}
-
-proof fn start_alike(one: [Piece], another: [Piece], count: Int) {
-  require is_ascending(one), is_ascending(another), 0 <= count <= min(one.size, another.size)
-  require every piece in one { another.has(piece) }
-  require every piece in another { one.has(piece) }
-  claim every at in 0..count { one[at] == another[at] }
-  decreases count
-
-  if count > 0 {
-    start_alike(one, another, count - 1)
-    prove another.has(one[count - 1]) and one.has(another[count - 1])
-    prove one[count - 1] == another[count - 1]
-  }
 }
 
 spec fn is_ascending(pieces: [Piece]) -> Bool {

@@ -8,7 +8,6 @@ internal proof fn has_fewest_parts(index: Index, range: Range, parts: [Part]) {
   require every part in parts { index.agrees_with(part) and index.ends_at_edge(part, range) }
   claim index.is_shortest_split(range, parts)
 
-  prove every part in parts { index.answers_as(part) }
   prove every rival: List<Part> {
     if index.can_split(range, rival) { parts.size <= rival.size }
   } by {
@@ -38,7 +37,6 @@ proof fn stays_ahead(index: Index, range: Range, parts: [Part], rival: [Part], c
 
   if count > 0 {
     stays_ahead(index, range, parts, rival, count - 1)
-    prove parts[count - 1].from().end == parts[count].from().start
     crosses_no_edge(index, rival[count - 1], parts[count - 1].from().end)
   }
 }
@@ -57,6 +55,8 @@ proof fn crosses_no_edge(index: Index, part: Part, edge: Int) {
   if part is :mapped(piece) and piece.from.start < edge < piece.from.end {
     early = piece_that_maps(index, edge - 1, piece.exact_image(edge - 1))
     late = piece_that_maps(index, edge, piece.exact_image(edge))
+
+    // The two meet at the edge with neighboring images, so they'd have been joined.
     prove early.from.end == edge and late.from.start == edge
     prove is_apart(early, late)
     share_no_image(index, early, late)

@@ -13,9 +13,10 @@
 3. An insert maps exactly the positions that I named and leaves the rest alone. One that's refused
    changes nothing.
 4. The pieces and gaps of a translated range add up to its length, and say the same as translating
-   each of its positions.
+   each of its positions. They're as few as they can be.
 5. Neighboring pieces that continue each other are joined, whatever order I inserted them in.
 6. A composed map gives the same answers as using its parts in turn.
+7. Two maps are equal exactly when they give the same answers.
 
 ## Other rules
 - Inserting two empty ranges succeeds and maps nothing. An empty range translates to no parts.

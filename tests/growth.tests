@@ -1,17 +1,53 @@
 // These tests are large enough that a call whose work grew with the square of its input would run
 // past a test's limit. So don't shrink them, or raise their limit, to get such a call through.
 
+import random
 import rangemap { Range, RangeMap, compose }
+
+type Edit = cut | pad | flip | rotate
+type Order = ascending | descending | scattered
+
+const length = 1_000_000_000
+
+// Returns multiples of ten, starting with 10.
+fn places(count: Size, order: Order) -> List<Int> {
+  var all = List.filled_by(count, at => 10 * (at + 1)), rng = random.new(1)
+  match order {
+    :ascending => {}
+    :descending => all.reverse()
+    :scattered => rng.shuffle(edit all)
+  }
+
+  all
+}
+
+// Returns the map of one edit of 0..length, which has two or three pieces.
+fn edited(kind: Edit, at: Int) -> RangeMap {
+  var map = RangeMap()
+  head = Range(0, at)
+  map.insert(head, if kind is :rotate { Range(length - at, length) } else { head })
+  match kind {
+    :cut => map.insert(Range(at + 3, length), Range(at, length - 3))
+    :pad => map.insert(Range(at, length - 3), Range(at + 3, length))
+    :flip => {
+      map.insert(Range(at, at + 3), Range(at, at + 3), :reversed)
+      map.insert(Range(at + 3, length), Range(at + 3, length))
+    }
+    :rotate => map.insert(Range(at, length), Range(0, length - at))
+  }
+
+  map
+}
 
 test "a recording's 20,000 cuts compose into one map" {
   cuts = 20_000
   var chain = List<RangeMap>()
   for cut in 0..cuts {
     // Each cut drops the next odd frame of the original.
-    length = 2 * cuts - cut
+    frames = 2 * cuts - cut
     var map = RangeMap()
     map.insert(Range(0, cut + 1), Range(0, cut + 1))
-    map.insert(Range(cut + 2, length), Range(cut + 1, length - 1))
+    map.insert(Range(cut + 2, frames), Range(cut + 1, frames - 1))
     chain.push(map)
   }
 
@@ -20,4 +56,35 @@ test "a recording's 20,000 cuts compose into one map" {
   for frame in 0..cuts {
     expect composed.to_target(2 * frame) == frame and composed.to_target(2 * frame + 1) is none
   }
+}
+
+test "a long chain of any kind of edit, in any order, answers as its maps do in turn" {
+  kind = each(Edit.all)
+  chain = places(20_000, each(Order.all)).map(at => edited(kind, at))
+  composed = compose(chain)
+  for source in 0..250_000 by 12_347 {
+    var target: Int? = source
+    for map in chain { target = map.to_target(target else break) }
+    expect composed.to_target(source) == target
+  }
+}
+
+test "a call about a few pieces doesn't go through the rest of a large map" {
+  starts = places(50_000, each(Order.all))
+  var map = RangeMap()
+  for at in starts { map.insert(Range(at, at + 5), Range(-at, 5 - at)) }
+
+  for at in starts {
+    source = Range(at, at + 5)
+    target = Range(-at, 5 - at)
+    expect map.to_target(at) == -at and map.to_source(-at) == at
+    expect map.range_to_target(source).size == 1 and map.range_to_source(target).size == 1
+    expect map.insert(Range(at, length), Range(at, length)) fails :source_taken(_)
+
+    var window = RangeMap()
+    window.insert(source, source)
+    expect window.then(map).to_target(at) == -at
+  }
+
+  expect map.then(map.inverse()).pieces().size == starts.size
 }

@@ -28,6 +28,9 @@ internal fn Index.new() -> Index {
   Index { by_end: SortedMap.new() }
 }
 
+// Returns the number of pieces.
+internal fn Index.size(self) -> Size { @by_end.size }
+
 internal fn Index.pieces(self) -> List<Piece> {
   claim every position: Int {
     every image: Int {

@@ -257,11 +257,47 @@ pub fn compose(chain: [RangeMap]) -> RangeMap {
       or result.to_target(position) == in_turn(chain, position)
   }
 
+  // `then` rebuilds every piece of its first map, so adding small maps to a large one in turn would
+  // take quadratic time. Instead, each waits here until the one after it is at least half its size.
+  var waiting = List<RangeMap>()
+  for at, map in chain {
+    invariant chains_agree(waiting, chain[..at]) and (waiting.size == 0) == (at == 0)
+
+    waiting.push(map)
+    while waiting is [.., early, late] and early.by_source.size() <= 2 * late.by_source.size() {
+      invariant chains_agree(waiting, chain[..at + 1]) and waiting.size > 0
+
+      compose_last_two(edit waiting)
+    }
+  }
+
+  while waiting.size >= 2 {
+    invariant chains_agree(waiting, chain) and (waiting.size == 0) == (chain.size == 0)
+
+    compose_last_two(edit waiting)
+  }
+
+  waiting.pop() else identity()
+}
+
+fn compose_last_two(edit chain: List<RangeMap>) {
+  require chain.size >= 2
+  claim chain.size == (old chain).size - 1 and chains_agree(chain, old chain)
+
+  late = chain.remove(chain.size - 1)
+  early = chain.remove(chain.size - 1)
+  chain.push(early.then(late))
+}
+
+fn identity() -> RangeMap {
+  claim every position: Int {
+    result.to_target(position) == if position == Int.max_value() { none } else { position }
+  }
+
   line = Range(Int.min_value(), Int.max_value())
-  var composed = RangeMap()
-  composed.add(Piece(line, line, :forward))
-  for map in chain { composed = composed.then(map) }
-  composed
+  var map = RangeMap()
+  map.add(Piece(line, line, :forward))
+  map
 }
 
 // The claims are written in terms of these definitions, which are never compiled.
@@ -273,6 +309,12 @@ spec fn in_turn(chain: [RangeMap], position: Int) -> Int? {
 
   last = chain.last() else return position
   last.to_target(try in_turn(chain[..chain.size - 1], position))
+}
+
+spec fn chains_agree(one: [RangeMap], another: [RangeMap]) -> Bool {
+  every position in Int.min_value()..=Int.max_value() {
+    in_turn(one, position) == in_turn(another, position)
+  }
 }
 
 spec fn RangeMap.maps(self, source: Int, target: Int) -> Bool { @by_source.maps(source, target) }

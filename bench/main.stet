@@ -1,7 +1,7 @@
 // Times each call on maps of a million pieces, which are inserted in a random order.
 
 import random
-import rangemap { Direction, Range, RangeMap }
+import rangemap { Direction, Range, RangeMap, compose }
 
 const piece_count = 1_000_000
 
@@ -19,6 +19,21 @@ fn shuffled_blocks(edit rng: random.Rng) -> RangeMap {
   }
 
   map
+}
+
+// Returns a chain of maps, each of which drops one position from what the ones before it left.
+fn cuts(edit rng: random.Rng) -> List<RangeMap> {
+  var chain = List<RangeMap>()
+  for done in 0..piece_count {
+    length = piece_count * 1000 - done
+    at = rng.below(length)
+    var cut = RangeMap()
+    cut.insert(Range(0, at), Range(0, at))
+    cut.insert(Range(at + 1, length), Range(at, length - 1))
+    chain.push(cut)
+  }
+
+  chain
 }
 
 fn timed<T: Owned, E>(label: Str, work: fn() -> T fails E) -> T fails E {
@@ -39,7 +54,10 @@ fn main() {
   parts = timed("the whole line", () => map.range_to_source(line))
   composed = timed("composing two maps", () => map.then(other))
   undone = timed("composing with the inverse", () => map.then(map.inverse()))
+  chain = cuts(edit rng)
+  history = timed("composing a million cuts", () => compose(chain))
 
   Console.print("{mapped} positions mapped, {parts.size} parts, {composed.pieces().size} composed")
   Console.print("there and back: {undone}")
+  Console.print("{history.pieces().size} pieces are left after the cuts")
 }

@@ -7,6 +7,9 @@ import ./part { Part, boundary, tiles, total_length }
 import ./piece { Piece }
 import ./range { Range }
 
+// This is all that a sorted map can hold.
+const max_pieces = 1 << 48
+
 // A piece's key is the end of its `from` range, so the first key above a position belongs to the
 // only piece that could hold it.
 internal type Index { by_end: SortedMap<Int, Piece> }
@@ -104,6 +107,7 @@ internal fn Index.first_taken(self, range: Range) -> Range? {
 // Adds a piece whose `from` range is free, and joins it to the neighbors that continue it.
 internal fn Index.add(edit self, piece: Piece) {
   proved require @is_free(piece.from)
+  claim before too_many_pieces { (old @by_end).size >= 1 << 48 }
   claim every position: Int {
     every image: Int {
       @maps(position, image) == ((old self).maps(position, image) or piece.maps(position, image))
@@ -126,14 +130,17 @@ internal fn Index.add(edit self, piece: Piece) {
     @discard(previous)
   }
 
+  if @size() >= max_pieces { too_many_pieces() }
   @store(whole)
 }
 
 fn Index.store(edit self, piece: Piece) {
+  require @by_end.size < max_pieces
   proved require every entry in @by_end.entries() {
     is_apart(entry.value, piece) or is_apart(piece, entry.value)
   }
 
+  claim never panics
   claim every position: Int {
     every image: Int {
       @maps(position, image) == ((old self).maps(position, image) or piece.maps(position, image))
@@ -142,6 +149,9 @@ fn Index.store(edit self, piece: Piece) {
 
   _ = @by_end.put(piece.from.end, piece)
 }
+
+// The sorted map would panic by itself, but in a private function. This gives claims one to name.
+fn too_many_pieces() -> never { panic("a map can't hold more than 2^48 pieces") }
 
 fn Index.discard(edit self, piece: Piece) {
   proved require any entry in @by_end.entries() { entry.value == piece }

@@ -13,25 +13,6 @@ pub proof fn nothing_is_mapped_twice(map: RangeMap, one: Int, another: Int) {
   claim map.to_source(one) is none or map.to_source(one) != map.to_source(another)
 }
 
-// Going back through a composed map is going back through its parts, the last one first.
-pub proof fn composed_goes_back_in_turn(map: RangeMap, next: RangeMap, position: Int) {
-  claim map.then(next).to_source(position)
-    == if next.to_source(position) is some(middle) { map.to_source(middle) } else { none }
-
-  composed = map.then(next)
-  there_and_back(composed, position)
-  there_and_back(next, position)
-  if composed.to_source(position) is some(source) and map.to_target(source) is some(middle) {
-    there_and_back(map, source)
-    there_and_back(next, middle)
-  }
-
-  if next.to_source(position) is some(middle) and map.to_source(middle) is some(source) {
-    there_and_back(map, middle)
-    there_and_back(composed, source)
-  }
-}
-
 // Where two pieces meet, the images on either side aren't neighbors. If they were, one piece could
 // do the work of both.
 pub proof fn neighbors_are_joined(map: RangeMap, early: Piece, late: Piece) {

@@ -3,7 +3,6 @@
 
 pub module
 
-// A sorted map panics at 2^48 entries, so the calls that add pieces can't claim `never panics`.
 must only panic explicitly
 
 part proofs/composition
@@ -12,6 +11,9 @@ import ./index { Index, has_fewest_parts, have_same_pieces, mirror_is_one_to_one
 import ./part as parts { boundary, tiles, total_length }
 import ./piece
 import ./range
+
+// The calls that add pieces allow this one panic, which `Index.add` only reaches if a map is full.
+claim never uses index.too_many_pieces except [Index.add]
 
 pub type Range = range.Range
 pub type Direction = piece.Direction
@@ -71,6 +73,7 @@ pub fn RangeMap.new() -> RangeMap {
 // Maps the positions of source to those of target. If it fails, the map is unchanged.
 pub fn RangeMap.insert(edit self, source: Range, target: Range, direction: Direction = :forward)
     fails InsertError {
+  claim never panics except [index.too_many_pieces]
   claim terminates
   claim succeeds
     == (source.length() == target.length()
@@ -216,12 +219,20 @@ pub fn RangeMap.inverse(take self) -> RangeMap {
 // Returns the map that goes through this one and then through next. A position that falls into a
 // gap in either isn't mapped.
 pub fn RangeMap.then(self, next: RangeMap) -> RangeMap {
+  claim never panics except [index.too_many_pieces]
   claim terminates
   claim every position: Int {
     result.to_target(position)
       == if @to_target(position) is some(middle) { next.to_target(middle) } else { none }
   } by {
     answers_in_turn(result, self, next, position)
+  }
+
+  claim every position: Int {
+    result.to_source(position)
+      == if next.to_source(position) is some(middle) { @to_source(middle) } else { none }
+  } by {
+    goes_back_in_turn(result, self, next, position)
   }
 
   var composed = RangeMap()
@@ -251,6 +262,7 @@ pub fn RangeMap.then(self, next: RangeMap) -> RangeMap {
 // Returns the map that goes through each of the chain's in turn, from the first to the last. An
 // empty chain leaves every position where it is.
 pub fn compose(chain: [RangeMap]) -> RangeMap {
+  claim never panics except [index.too_many_pieces]
   claim terminates
   claim every position: Int {
     position == Int.max_value() and chain.size == 0

@@ -128,3 +128,16 @@ proof fn answers_in_turn(composed: RangeMap, map: RangeMap, next: RangeMap, posi
     prove leads_to(map, next, position, image)
   }
 }
+
+proof fn goes_back_in_turn(composed: RangeMap, map: RangeMap, next: RangeMap, image: Int) {
+  require every position: Int {
+    composed.maps(position, image) == leads_to(map, next, position, image)
+  }
+
+  claim composed.to_source(image)
+    == if next.to_source(image) is some(middle) { map.to_source(middle) } else { none }
+
+  if next.to_source(image) is some(middle) and map.to_source(middle) is some(position) {
+    prove leads_to(map, next, position, image)
+  }
+}

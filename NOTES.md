@@ -6,6 +6,9 @@
   whose positions have an orientation of their own, as bases of DNA do, would want it kept.
 - **May a pair be inserted again?** Here it's refused like any other overlap, even if it agrees
   with what's in the map.
+- **Does the largest Int have to be mappable?** Here it isn't, because a range leaves out its end.
+  So an empty chain gives none for it, where using no maps in turn would leave it alone. That's the
+  one exception to rule 6. Removing it would take ranges that include their end, or wider ends.
 
 ## Rules that must always hold
 1. No position on either side is mapped twice.
@@ -23,5 +26,4 @@
 - An insert with several faults reports the lengths first, then the source, then the target. A taken
   range is the lowest stretch of the new range that one piece already covers.
 - A piece of one position is reported as forward, even if it was cut from a reversed piece.
-- A range leaves out its end, so the largest Int is the one position that can never be mapped.
-- An empty chain composes to the map that leaves every other position where it is.
+- An empty chain composes to the map that takes each position below the largest Int to itself.

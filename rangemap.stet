@@ -260,13 +260,17 @@ pub fn RangeMap.then(self, next: RangeMap) -> RangeMap {
 }
 
 // Returns the map that goes through each of the chain's in turn, from the first to the last. An
-// empty chain leaves every position where it is.
+// empty chain maps each position to itself, except the largest Int, which no range can hold.
 pub fn compose(chain: [RangeMap]) -> RangeMap {
   claim never panics except [index.too_many_pieces]
   claim terminates
   claim every position: Int {
-    position == Int.max_value() and chain.size == 0
-      or result.to_target(position) == in_turn(chain, position)
+    result.to_target(position)
+      == if chain.size == 0 and position == Int.max_value() {
+        none
+      } else {
+        in_turn(chain, position)
+      }
   }
 
   // `then` rebuilds every piece of its first map, so adding small maps to a large one in turn would

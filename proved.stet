@@ -1,6 +1,6 @@
 // Laws about several calls. This file is only here for its proofs, and users can't import it.
 
-import ./rangemap { Piece, RangeMap }
+import ./rangemap { Piece, Range, RangeMap }
 
 pub proof fn there_and_back(map: RangeMap, position: Int) {
   claim if map.to_target(position) is some(target) { map.to_source(target) == position }
@@ -11,6 +11,14 @@ pub proof fn nothing_is_mapped_twice(map: RangeMap, one: Int, another: Int) {
   require one != another
   claim map.to_target(one) is none or map.to_target(one) != map.to_target(another)
   claim map.to_source(one) is none or map.to_source(one) != map.to_source(another)
+}
+
+// Returns whether an insert that's given no direction takes the first position to the first.
+pub fn runs_forward_by_default(edit map: RangeMap, source: Range, target: Range) -> Bool {
+  claim result
+
+  map.insert(source, target) catch _ { return true }
+  source.is_empty() or map.to_target(source.start) == target.start
 }
 
 // Where two pieces meet, the images on either side aren't neighbors. If they were, one piece could

@@ -298,7 +298,8 @@ pub fn compose(chain: [RangeMap]) -> RangeMap {
 
 fn compose_last_two(edit chain: List<RangeMap>) {
   require chain.size >= 2
-  claim chain.size == (old chain).size - 1 and chains_agree(chain, old chain)
+  claim chain.size == (old chain).size - 1
+  claim chains_agree(chain, old chain)
 
   late = chain.remove(chain.size - 1)
   early = chain.remove(chain.size - 1)

@@ -3,6 +3,9 @@
 // The positions from start up to, but not including, end.
 pub data Range { start: Int, end: Int } where start <= end
 
+// Every position that can be mapped, which is all but the largest Int.
+internal const whole_line = Range { start: Int.min_value(), end: Int.max_value() }
+
 pub Range is Shown {
   fn text(self) -> Text { "{@start}..{@end}" }
 }

@@ -7,10 +7,11 @@ must only panic explicitly
 
 part proofs/composition
 
+import ./edits
 import ./index { Index, has_fewest_parts, have_same_pieces, mirror_is_one_to_one }
 import ./part as parts { boundary, tiles, total_length }
 import ./piece
-import ./range
+import ./range { whole_line }
 
 // The calls that add pieces allow this one panic, which `Index.add` only reaches if a map is full.
 claim never uses index.too_many_pieces except [Index.add]
@@ -19,6 +20,7 @@ pub type Range = range.Range
 pub type Direction = piece.Direction
 pub type Piece = piece.Piece
 pub type Part = parts.Part
+pub type Edit = edits.Edit
 
 // Both indexes hold every piece, each from its own side, so the two directions are equally fast.
 pub type RangeMap { by_source: Index, by_target: Index }
@@ -311,9 +313,8 @@ fn identity() -> RangeMap {
     result.to_target(position) == if position == Int.max_value() { none } else { position }
   }
 
-  line = Range(Int.min_value(), Int.max_value())
   var map = RangeMap()
-  map.add(Piece(line, line, :forward))
+  map.add(Piece(whole_line, whole_line, :forward))
   map
 }
 

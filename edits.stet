@@ -22,6 +22,17 @@ pub Edit is Shown {
   }
 }
 
+pub type EditError = off_the_end | move_into_itself
+
+pub EditError is Shown {
+  fn text(self) -> Text {
+    match self {
+      :off_the_end => "a mapped position would go off the end"
+      :move_into_itself => "a stretch can't be moved into itself"
+    }
+  }
+}
+
 internal fn Edit.is_move_into_itself(self) -> Bool {
   self is :move(range, to) and range.start < to < range.end
 }
@@ -37,11 +48,11 @@ internal fn Edit.pieces(self) -> List<Piece> {
   require not @is_move_into_itself()
 
   match self {
-    :clear(range) => kept(below(range)) + kept(above(range))
-    :cut(range) => kept(below(range)) + placed(above(range), range.start)
+    :clear(range) => kept(range.below()) + kept(range.above())
+    :cut(range) => kept(range.below()) + placed(range.above(), range.start)
     :open(range) => {
       shifted = Range(range.start, @pushed_off().start)
-      kept(below(range)) + placed(shifted, range.end)
+      kept(range.below()) + placed(shifted, range.end)
     }
     :move(range, to) => if to <= range.start {
       swapped(to, range.start, range.end)
@@ -49,7 +60,7 @@ internal fn Edit.pieces(self) -> List<Piece> {
       swapped(range.start, range.end, to)
     }
     :reverse(range) => {
-      kept(below(range)) + placed(range, range.start, :reversed) + kept(above(range))
+      kept(range.below()) + placed(range, range.start, :reversed) + kept(range.above())
     }
   }
 }
@@ -60,10 +71,10 @@ fn swapped(start: Int, middle: Int, end: Int) -> List<Piece> {
 
   both = Range(start, end)
   late = Range(middle, end)
-  kept(below(both))
+  kept(both.below())
     + placed(Range(start, middle), Int(i128(start) + late.length()))
     + placed(late, start)
-    + kept(above(both))
+    + kept(both.above())
 }
 
 // Returns the piece that takes a range to a new start, or no piece if the range is empty.
@@ -75,7 +86,3 @@ fn placed(from: Range, start: Int, direction: Direction = :forward) -> List<Piec
 }
 
 fn kept(range: Range) -> List<Piece> { placed(range, range.start) }
-
-fn below(range: Range) -> Range { Range(whole_line.start, range.start) }
-
-fn above(range: Range) -> Range { Range(range.end, whole_line.end) }

@@ -134,6 +134,20 @@ internal fn Index.add(edit self, piece: Piece) {
   @store(whole)
 }
 
+// Unmaps a range, and keeps whatever a piece has on either side of it.
+internal fn Index.clear(edit self, range: Range) {
+  var reached = range.start
+  while reached < range.end {
+    piece = @piece_at_or_after(reached) else break
+    if piece.from.start >= range.end { break }
+
+    @discard(piece)
+    if piece.clip(range.below()) is some(head) { @add(head) }
+    if piece.clip(range.above()) is some(tail) { @add(tail) }
+    reached = piece.from.end
+  }
+}
+
 fn Index.store(edit self, piece: Piece) {
   require @by_end.size < max_pieces
   proved require every entry in @by_end.entries() {

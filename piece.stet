@@ -108,6 +108,9 @@ internal fn Piece.join(self, next: Piece) -> Piece? {
   }
 }
 
+// Whether the piece takes each of its positions to itself.
+internal fn Piece.is_still(self) -> Bool { @from == @to and @direction is :forward }
+
 fn Piece.can_run(self, direction: Direction) -> Bool {
   @direction == direction or @from.length() == 1
 }

@@ -57,3 +57,9 @@ pub fn Range.overlap(self, other: Range) -> Range? {
   end = min(@end, other.end)
   if start < end { Range { start, end } } else { none }
 }
+
+// Returns all of the line that comes before this range.
+internal fn Range.below(self) -> Range { Range(whole_line.start, @start) }
+
+// Returns all of the line that comes after this range.
+internal fn Range.above(self) -> Range { Range(@end, whole_line.end) }

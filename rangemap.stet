@@ -5,7 +5,7 @@ pub module
 
 must only panic explicitly
 
-part proofs/composition
+part editing, proofs/composition
 
 import ./edits
 import ./index { Index, has_fewest_parts, have_same_pieces, mirror_is_one_to_one }
@@ -21,6 +21,7 @@ pub type Direction = piece.Direction
 pub type Piece = piece.Piece
 pub type Part = parts.Part
 pub type Edit = edits.Edit
+pub type EditError = edits.EditError
 
 // Both indexes hold every piece, each from its own side, so the two directions are equally fast.
 pub type RangeMap { by_source: Index, by_target: Index }
@@ -238,27 +239,17 @@ pub fn RangeMap.then(self, next: RangeMap) -> RangeMap {
   }
 
   var composed = RangeMap()
-  firsts = @by_source.pieces()
-  for at, first in firsts {
-    invariant has_composed(composed, self, next, firsts[..at])
+  composed.add_through(@by_source.pieces(), next)
+  composed
+}
 
-    steps = next.by_source.translate_range(first.to)
-    for done, step in steps {
-      invariant is_composing(
-        composed,
-        self,
-        next,
-        firsts[..at],
-        first,
-        boundary(steps, first.to.start, done),
-      )
-
-      proof step_is_sound(composed, self, next, firsts[..at], first, step)
-      if step is :mapped(second) and first.then(second) is some(both) { composed.add(both) }
+// Adds the pieces that go through one of firsts and then through next.
+fn RangeMap.add_through(edit self, firsts: [Piece], next: RangeMap) {
+  for first in firsts {
+    for step in next.by_source.translate_range(first.to) {
+      if step is :mapped(second) and first.then(second) is some(both) { @add(both) }
     }
   }
-
-  composed
 }
 
 // Returns the map that goes through each of the chain's in turn, from the first to the last. An

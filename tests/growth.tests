@@ -88,3 +88,32 @@ test "a call about a few pieces doesn't go through the rest of a large map" {
 
   expect map.then(map.inverse()).pieces().size == starts.size
 }
+
+test "an edit doesn't go through the pieces that it leaves alone" {
+  starts = places(20_000, each(Order.all))
+  var map = RangeMap()
+  for at in starts { map.insert(Range(-at, 5 - at), Range(at, at + 5)) }
+
+  for at in starts {
+    map.apply(:clear(Range(at, at + 1)))
+    map.apply(:reverse(Range(at + 1, at + 5)))
+    map.apply(:move(Range(at + 1, at + 5), at + 7))
+  }
+
+  // Each of these reaches over the whole map or stops at its last piece, and most change nothing.
+  last = 10 * starts.size
+  everything = Range(0, length)
+  for _ in 0..2000 {
+    map.apply(:open(Range(last, last + 10)))
+    map.apply(:cut(Range(last, last + 10)))
+    map.apply(:open(Range(0, 0)))
+    map.apply(:cut(Range(0, 0)))
+    map.apply(:move(Range(0, 0), length))
+    map.apply(:move(everything, length))
+    expect map.apply(:move(everything, 1)) fails :move_into_itself
+    expect map.apply(:open(Range(0, Int.max_value() - last))) fails :off_the_end
+  }
+
+  expect map.pieces().size == starts.size
+  for at in starts { expect map.to_target(1 - at) == at + 6 }
+}

@@ -1,7 +1,7 @@
 // A slow, plain model of a map, which lists every pair of positions. It calls nothing of the
 // package's, so that the two can't share a mistake.
 
-import rangemap { Direction, InsertError, Part, Piece, Range, RangeMap }
+import rangemap { Direction, Edit, EditError, InsertError, Part, Piece, Range, RangeMap }
 
 // The lines are short, so that generated pairs often touch or overlap.
 pub type Start = Int where -6 <= it <= 6
@@ -55,6 +55,39 @@ pub fn Model.then(self, next: Model) -> Model {
   Model { links: @links.filter_map(((source, middle)) => (source, try next.to_target(middle))) }
 }
 
+// Returns why the edit is refused, or none if it's made.
+pub fn Model.apply(edit self, change: Edit) -> EditError? {
+  if change is :move(range, to) and range.start < to < range.end { return :move_into_itself }
+
+  var links = List<(Int, Int)>()
+  for (source, target) in @links {
+    image = edited(change, target) else continue
+    if image >= Int.max_value() { return :off_the_end }
+    links.push((source, Int(image)))
+  }
+
+  @links = links
+  none
+}
+
+// Returns where an edit takes a position, on a line that has no end.
+pub fn edited(change: Edit, position: Int) -> i128? {
+  x = i128(position)
+  (:clear(range) | :cut(range) | :open(range) | :move(range, _) | :reverse(range)) = change
+  a = i128(range.start)
+  b = i128(range.end)
+  match change {
+    :clear(_) | :cut(_) if a <= x < b => none
+    :cut(_) if x >= b => x - (b - a)
+    :open(_) if x >= a => x + (b - a)
+    :move(_, p) if a <= x < b => if p <= a { p + (x - a) } else { p - (b - x) }
+    :move(_, p) if p <= x < a => x + (b - a)
+    :move(_, p) if b <= x < p => x - (b - a)
+    :reverse(_) if a <= x < b => a + b - 1 - x
+    else => x
+  }
+}
+
 pub fn Model.range_to_target(self, start: Int, end: Int) -> List<Part> {
   inside = Model { links: @links.filter(((source, _)) => start <= source < end) }
   pieces = inside.pieces()
@@ -92,7 +125,7 @@ pub fn Model.pieces(self) -> List<Piece> {
 }
 
 fn is_next_to(link: (Int, Int), next: (Int, Int)) -> Bool {
-  next.0 == link.0 + 1 and (next.1 - link.1).abs() == 1
+  next.0 == link.0 + 1 and (i128(next.1) - link.1).abs() == 1
 }
 
 fn piece_between(first: (Int, Int), last: (Int, Int)) -> Piece {

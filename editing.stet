@@ -11,6 +11,24 @@ pub fn RangeMap.apply(edit self, change: Edit) fails EditError {
   @follow(map_of_edit(change))
 }
 
+// Makes the edits in order, each in the numbering that the one before it left. If any would be
+// refused in its turn, the map is unchanged.
+pub fn RangeMap.apply_all(edit self, changes: [Edit]) fails EditListError {
+  // An open that comes before a bad move may be refused first.
+  bad_move = changes.find_where(change => change.is_move_into_itself())
+  batch = Batch.of(changes[..bad_move else changes.size])
+  if @first_overrun(batch) is some(place) { fail EditListError { place, reason: :off_the_end } }
+  if bad_move is some(place) { fail EditListError { place, reason: :move_into_itself } }
+
+  @follow(batch.map)
+}
+
+// Returns the place of the first edit in the batch that would push a mapped position off the end.
+fn RangeMap.first_overrun(self, batch: Batch) -> Int? {
+  overrun = try batch.overruns.first_where(overrun => @has_target_in(overrun.range))
+  overrun.place
+}
+
 fn RangeMap.has_target_in(self, range: Range) -> Bool { @by_target.first_taken(range) is not none }
 
 fn map_of_edit(change: Edit) -> RangeMap {

@@ -33,6 +33,13 @@ pub EditError is Shown {
   }
 }
 
+// The first edit of a list that's refused. Its place is counted from 0.
+pub data EditListError { place: Int, reason: EditError }
+
+pub EditListError is Shown {
+  fn text(self) -> Text { "edit {@place} is refused: {@reason}" }
+}
+
 internal fn Edit.is_move_into_itself(self) -> Bool {
   self is :move(range, to) and range.start < to < range.end
 }

@@ -5,7 +5,7 @@ pub module
 
 must only panic explicitly
 
-part editing, proofs/composition
+part batch, editing, proofs/composition
 
 import ./edits
 import ./index { Index, has_fewest_parts, have_same_pieces, mirror_is_one_to_one }
@@ -22,6 +22,7 @@ pub type Piece = piece.Piece
 pub type Part = parts.Part
 pub type Edit = edits.Edit
 pub type EditError = edits.EditError
+pub type EditListError = edits.EditListError
 
 // Both indexes hold every piece, each from its own side, so the two directions are equally fast.
 pub type RangeMap { by_source: Index, by_target: Index }

@@ -23,6 +23,16 @@ pub fn RangeMap.apply_all(edit self, changes: [Edit]) fails EditListError {
   @follow(batch.map)
 }
 
+// Returns the map from the line before the edits to the line after them. It covers every position
+// below the largest Int that no edit clears, cuts or pushes off the end.
+pub fn RangeMap.of_edits(changes: [Edit]) -> RangeMap fails EditListError {
+  if changes.find_where(change => change.is_move_into_itself()) is some(place) {
+    fail EditListError { place, reason: :move_into_itself }
+  }
+
+  Batch.of(changes).map
+}
+
 // Returns the place of the first edit in the batch that would push a mapped position off the end.
 fn RangeMap.first_overrun(self, batch: Batch) -> Int? {
   overrun = try batch.overruns.first_where(overrun => @has_target_in(overrun.range))

@@ -1,7 +1,9 @@
 import random
-import rangemap { Edit, EditListError, Range, RangeMap }
-import ./model { Model }
-import ./samples { Sketch, WidePair, expect_same_pieces, flat, near_the_end, single, top }
+import rangemap { Edit, EditListError, Range, RangeMap, compose }
+import ./model { Model, edited }
+import ./samples {
+  Sketch, Spot, WidePair, bottom, expect_same_pieces, flat, near_the_end, single, top,
+}
 
 fn cut(start: Int, end: Int) -> Edit { :cut(Range(start, end)) }
 
@@ -11,14 +13,18 @@ fn move(start: Int, end: Int, to: Int) -> Edit { :move(Range(start, end), to) }
 
 test "each edit of a list uses the numbering that the one before it left" {
   var map = flat()
-  map.apply_all([cut(0, 10), open(20, 25), :reverse(Range(0, 20))])
+  changes = [cut(0, 10), open(20, 25), :reverse(Range(0, 20))]
+  map.apply_all(changes)
   expect "{map}" == "[10..30 -> 0..20 reversed, 30..100 -> 25..95]"
+  expect "{RangeMap.of_edits(changes).range_to_target(Range(-5, 35))}"
+    == "[-5..0 -> -5..0, 0..10 unmapped, 10..30 -> 0..20 reversed, 30..35 -> 25..30]"
 }
 
 test "an empty list changes nothing" {
   var map = flat()
   map.apply_all([])
   expect map == flat()
+  expect RangeMap.of_edits([]) == compose([])
 }
 
 test "a list is refused at its first move into itself" {
@@ -26,6 +32,13 @@ test "a list is refused at its first move into itself" {
   changes = [cut(0, 10), move(20, 30, 25), move(0, 10, 5)]
   expect map.apply_all(changes) fails EditListError { place: 1, reason: :move_into_itself }
   expect map == flat()
+  expect RangeMap.of_edits(changes) fails EditListError { place: 1, reason: :move_into_itself }
+}
+
+test "a list's own map leaves out what's pushed off the end, even if a cut would bring it back" {
+  expect RangeMap.of_edits([open(0, 3), cut(0, 3)])
+    == single(Range(bottom, top - 3), Range(bottom, top - 3))
+  expect RangeMap.of_edits([open(bottom, top)]) == RangeMap()
 }
 
 test "a list is refused if it goes off the end on the way, though its result would fit" {
@@ -58,10 +71,10 @@ expect "{EditListError { place: 1, reason: :off_the_end }}"
   == "edit 1 is refused: a mapped position would go off the end"
 
 // Applies the list to the map in one call, and to the model one edit at a time.
-fn expect_as_one_by_one(take map: RangeMap, model: Model, changes: [Edit]) {
-  var edited = copy model, expected: EditListError? = none
+fn expect_as_one_by_one(original: RangeMap, model: Model, changes: [Edit]) {
+  var map = copy original, stepped = copy model, expected: EditListError? = none
   for place, change in changes {
-    reason = edited.apply(change) else continue
+    reason = stepped.apply(change) else continue
     expected = EditListError { place, reason }
     break
   }
@@ -69,7 +82,8 @@ fn expect_as_one_by_one(take map: RangeMap, model: Model, changes: [Edit]) {
   var refusal: EditListError? = none
   map.apply_all(changes) catch e { refusal = e }
   expect refusal == expected
-  expect_same_pieces(map, if expected is none { edited } else { model })
+  expect_same_pieces(map, if expected is none { stepped } else { model })
+  if refusal is none { expect map == original.then(RangeMap.of_edits(changes)) }
 }
 
 test "a list does what its edits do one by one" (pairs: List<WidePair>, sketches: List<Sketch>) {
@@ -99,4 +113,30 @@ test "a long list near the end does what its edits do one by one" (seed: u64) {
   var model = Model {}
   expect model.insert(source, target, :forward) is none
   expect_as_one_by_one(single(source, target), model, changes)
+}
+
+fn after_all(changes: [Edit], start: Int) -> Int? {
+  if start == top { return none }
+
+  var position = start
+  for change in changes {
+    image = try edited(change, position)
+    if image >= top { return none }
+    position = Int(image)
+  }
+
+  position
+}
+
+test "a list's own map takes a position through each edit" (
+  sketches: List<Sketch>,
+  spots: List<Spot>,
+) {
+  changes = sketches
+    .map(sketch => sketch.to_edit())
+    .filter(change => not (change is :move(range, to) and range.start < to < range.end))
+  map = RangeMap.of_edits(changes)
+  for spot in spots {
+    expect map.to_target(spot.position()) == after_all(changes, spot.position())
+  }
 }

@@ -2,7 +2,8 @@
 // past a test's limit. So don't shrink them, or raise their limit, to get such a call through.
 
 import random
-import rangemap { Range, RangeMap, compose }
+import rangemap { EditListError, Range, RangeMap, compose }
+import ./model
 
 type Edit = cut | pad | flip | rotate
 type Order = ascending | descending | scattered
@@ -116,4 +117,62 @@ test "an edit doesn't go through the pieces that it leaves alone" {
 
   expect map.pieces().size == starts.size
   for at in starts { expect map.to_target(1 - at) == at + 6 }
+}
+
+test "a list of 100,000 cuts is applied in one call" {
+  var map = RangeMap()
+  map.insert(Range(0, 1_000_000), Range(0, 1_000_000))
+  map.apply_all(List.filled_by(100_000, at => {
+    k = 99_999 - at
+    rangemap.Edit.cut(Range(10 * k, 10 * k + 5))
+  }))
+
+  pieces = map.pieces()
+  expect pieces.size == 100_000
+  for k, piece in pieces {
+    expect piece.from == Range(10 * k + 5, 10 * k + 10) and piece.to == Range(5 * k, 5 * k + 5)
+    expect piece.direction == :forward
+  }
+}
+
+// Each is made at a different place, and shifts all that's on one side of it.
+type Action = cut | open | move | reverse | open_after_visiting_the_end
+
+fn edits_at(action: Action, at: Int) -> List<rangemap.Edit> {
+  top = Int.max_value()
+  short = Range(at, at + 3)
+  match action {
+    :cut => [:cut(short)]
+    :open => [:open(short)]
+    :move => [:move(short, 0)]
+    :reverse => [:reverse(Range(0, at))]
+    :open_after_visiting_the_end => [:move(short, top), :move(Range(top - 3, top), 0), :open(short)]
+  }
+}
+
+test "a long list of any kind of edit, in any order, is applied and made into a map" {
+  action = each(Action.all)
+  changes = places(10_000, each(Order.all)).flat_map(at => edits_at(action, at))
+  var recording = RangeMap()
+  recording.insert(Range(0, length), Range(0, length))
+
+  var map = copy recording
+  map.apply_all(changes)
+  expect map == recording.then(RangeMap.of_edits(changes))
+  for source in 0..125_000 by 12_347 {
+    var target: Int? = source
+    for change in changes {
+      target = model.edited(change, target else break).map(wide => Int(wide))
+    }
+
+    expect map.to_target(source) == target
+  }
+}
+
+test "a long list is refused at the one open that goes off the end" {
+  var map = RangeMap()
+  start = Int.max_value() - length - 3 * 19_000
+  map.insert(Range(0, length), Range(start, start + length))
+  changes = places(20_000, :scattered).flat_map(at => edits_at(:open, start + at))
+  expect map.apply_all(changes) fails EditListError { place: 19_000, reason: :off_the_end }
 }

@@ -1,7 +1,7 @@
 // Times each call on maps of a million pieces, which are inserted in a random order.
 
 import random
-import rangemap { Direction, Range, RangeMap, compose }
+import rangemap { Direction, Edit, Range, RangeMap, compose }
 
 const piece_count = 1_000_000
 
@@ -36,6 +36,21 @@ fn cuts(edit rng: random.Rng) -> List<RangeMap> {
   chain
 }
 
+// Returns short edits of every kind, all over a line of the given length.
+fn small_edits(edit rng: random.Rng, length: Int) -> List<Edit> {
+  List.filled_by(piece_count, _ => {
+    start = rng.below(length)
+    range = Range(start, start + 3)
+    match rng.below(5) {
+      0 => :clear(range)
+      1 => :cut(range)
+      2 => :open(range)
+      3 => :move(range, start + 20)
+      else => :reverse(range)
+    }
+  })
+}
+
 fn timed<T: Owned, E>(label: Str, work: fn() -> T fails E) -> T fails E {
   start = Clock.monotonic()
   outcome = work()
@@ -57,7 +72,18 @@ fn main() {
   chain = cuts(edit rng)
   history = timed("composing a million cuts", () => compose(chain))
 
+  var edited = copy map
+  changes = small_edits(edit rng, line.end)
+  own = timed("the map of a million edits", () => RangeMap.of_edits(changes))
+  timed("a list of a million edits", () => edited.apply_all(changes))
+  edited = copy map
+  timed("a cut that shifts every piece", () => edited.apply(:cut(Range(0, 1))))
+  timed("a million short reversals", () => {
+    for at in positions { edited.apply(:reverse(Range(at, at + 3))) }
+  })
+
   Console.print("{mapped} positions mapped, {parts.size} parts, {composed.pieces().size} composed")
   Console.print("there and back: {undone}")
   Console.print("{history.pieces().size} pieces are left after the cuts")
+  Console.print("{own.pieces().size} in the map of the edits, {edited.pieces().size} reversed")
 }

@@ -46,6 +46,8 @@ internal fn Edit.is_move_into_itself(self) -> Bool {
 
 // Returns the positions that this would push off the end. The range is empty unless it's an open.
 internal fn Edit.pushed_off(self) -> Range {
+  claim every position: Int { result.has(position) == @pushes_off(position) }
+
   length = if self is :open(range) { range.length() } else { 0 }
   Range(Int(i128(whole_line.end) - length), whole_line.end)
 }
@@ -53,6 +55,13 @@ internal fn Edit.pushed_off(self) -> Range {
 // Returns the pieces that take the line before this edit to the line after it.
 internal fn Edit.pieces(self) -> List<Piece> {
   require not @is_move_into_itself()
+  claim every position: Int {
+    every image: Int {
+      any_maps(result, position, image) == (@carry(position) == image)
+    }
+  }
+
+  claim do_not_overlap(result)
 
   match self {
     :clear(range) => kept(range.below()) + kept(range.above())
@@ -93,3 +102,62 @@ fn placed(from: Range, start: Int, direction: Direction = :forward) -> List<Piec
 }
 
 fn kept(range: Range) -> List<Piece> { placed(range, range.start) }
+
+// The claims are written in terms of these definitions, which are never compiled.
+
+// Where the edit would take a position if the line had no end, or none if it clears or cuts it.
+pub spec fn Edit.exact_image(self, position: Int) -> Int? {
+  match self {
+    :clear(range) | :cut(range) if range.start <= position < range.end => none
+    :cut(range) if position >= range.end => position - (range.end - range.start)
+    :open(range) if position >= range.start => position + (range.end - range.start)
+    :move(range, to) if range.start <= position < range.end => {
+      if to <= range.start { to + (position - range.start) } else { to - (range.end - position) }
+    }
+    :move(range, to) if to <= position < range.start => position + (range.end - range.start)
+    :move(range, to) if range.end <= position < to => position - (range.end - range.start)
+    :reverse(range) if range.start <= position < range.end => range.start + range.end - 1 - position
+    else => position
+  }
+}
+
+pub spec fn Edit.pushes_off(self, position: Int) -> Bool {
+  is_on_line(position) and @exact_image(position) is some(image) and image >= Int.max_value()
+}
+
+// The same as exact_image, but none for a position that starts or ends up off the line.
+pub spec fn Edit.carry(self, position: Int) -> Int? {
+  image = try @exact_image(position)
+  if is_on_line(position) and is_on_line(image) { image } else { none }
+}
+
+// Where a position ends up if it's carried by each of the edits in turn.
+pub spec fn carry_all(changes: [Edit], position: Int) -> Int? {
+  claim if result is some(image) { is_on_line(position) and is_on_line(image) }
+
+  last = changes.last() else return if is_on_line(position) { position } else { none }
+  last.carry(try carry_all(changes[..changes.size - 1], position))
+}
+
+// Whether the edits before a place carry the position to where the one at that place pushes it off.
+pub spec fn is_pushed_off_at(changes: [Edit], place: Int, position: Int) -> Bool {
+  0 <= place < changes.size
+    and carry_all(changes[..place], position) is some(reached)
+    and changes[place].pushes_off(reached)
+}
+
+spec fn is_on_line(position: Int) -> Bool { Int.min_value() <= position < Int.max_value() }
+
+internal spec fn any_maps(pieces: [Piece], position: Int, image: Int) -> Bool {
+  any piece in pieces { piece.maps(position, image) }
+}
+
+internal spec fn do_not_overlap(pieces: [Piece]) -> Bool {
+  every late in 0..pieces.size {
+    every early in 0..late {
+      pieces[early].from.end <= pieces[late].from.start
+        and (pieces[early].to.end <= pieces[late].to.start
+          or pieces[late].to.end <= pieces[early].to.start)
+    }
+  }
+}

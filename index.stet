@@ -136,14 +136,35 @@ internal fn Index.add(edit self, piece: Piece) {
 
 // Unmaps a range, and keeps whatever a piece has on either side of it.
 internal fn Index.clear(edit self, range: Range) {
+  claim every position: Int {
+    every image: Int {
+      @maps(position, image)
+        == ((old self).maps(position, image) and not (range.start <= position < range.end))
+    }
+  }
+
   var reached = range.start
   while reached < range.end {
+    decreases range.end - reached
+    invariant range.start <= reached
+    invariant every position: Int {
+      every image: Int {
+        @maps(position, image)
+          == ((old self).maps(position, image)
+            and not (range.start <= position < min(reached, range.end)))
+      }
+    }
+
     piece = @piece_at_or_after(reached) else break
     if piece.from.start >= range.end { break }
 
     @discard(piece)
     if piece.clip(range.below()) is some(head) { @add(head) }
-    if piece.clip(range.above()) is some(tail) { @add(tail) }
+    if piece.clip(range.above()) is some(tail) {
+      proof is_free_if_unmapped(self, tail.from)
+      @add(tail)
+    }
+
     reached = piece.from.end
   }
 }
@@ -192,6 +213,16 @@ fn Index.piece_at_or_after(self, position: Int) -> Piece? {
   var later = @by_end.iter().greater_than(position)
   entry = try later.next()
   entry.value
+}
+
+internal proof fn is_free_if_unmapped(index: Index, range: Range) {
+  require every position in range.start..range.end {
+    every image: Int { not index.maps(position, image) }
+  }
+
+  claim index.is_free(range)
+
+  prove index.first_taken(range) is none
 }
 
 // The claims are written in terms of these definitions, which are never compiled.

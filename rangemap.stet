@@ -5,10 +5,12 @@ pub module
 
 must only panic explicitly
 
-part batch, editing, proofs/composition
+part batch, editing, proofs/batches, proofs/composition, proofs/lifting
 
-import ./edits
-import ./index { Index, has_fewest_parts, have_same_pieces, mirror_is_one_to_one }
+import ./edits { any_maps, carry_all, is_pushed_off_at }
+import ./index {
+  Index, is_free_if_unmapped, has_fewest_parts, have_same_pieces, mirror_is_one_to_one,
+}
 import ./part as parts { boundary, tiles, total_length }
 import ./piece
 import ./range { whole_line }
@@ -240,14 +242,35 @@ pub fn RangeMap.then(self, next: RangeMap) -> RangeMap {
   }
 
   var composed = RangeMap()
-  composed.add_through(@by_source.pieces(), next)
+  composed.add_through(@by_source.pieces(), next, proof_only(self))
   composed
 }
 
-// Adds the pieces that go through one of firsts and then through next.
-fn RangeMap.add_through(edit self, firsts: [Piece], next: RangeMap) {
-  for first in firsts {
-    for step in next.by_source.translate_range(first.to) {
+// Adds the pieces that go through one of firsts and then through next. Firsts are stretches of map,
+// and they're all that this lacks of `map.then(next)`.
+fn RangeMap.add_through(edit self, firsts: [Piece], next: RangeMap, map: ProofOnly<RangeMap>) {
+  proved require are_stretches_of(map, firsts), has_composed(self, map, next, firsts)
+  claim every position: Int {
+    every image: Int {
+      @maps(position, image) == leads_to(map, next, position, image)
+    }
+  }
+
+  for at, first in firsts {
+    invariant has_composed(self, map, next, firsts[at..])
+
+    steps = next.by_source.translate_range(first.to)
+    for done, step in steps {
+      invariant is_composing(
+        self,
+        map,
+        next,
+        firsts[at + 1..],
+        first,
+        boundary(steps, first.to.start, done),
+      )
+
+      proof step_is_sound(self, map, next, firsts[at + 1..], first, step)
       if step is :mapped(second) and first.then(second) is some(both) { @add(both) }
     }
   }

@@ -8,16 +8,28 @@ spec fn leads_to(map: RangeMap, next: RangeMap, position: Int, image: Int) -> Bo
   any middle: Int { map.maps(position, middle) and next.maps(middle, image) }
 }
 
-spec fn is_covered(done: [Piece], position: Int) -> Bool {
-  any first in done { first.from.start <= position < first.from.end }
+spec fn is_covered(pieces: [Piece], position: Int) -> Bool {
+  any first in pieces { first.from.start <= position < first.from.end }
 }
 
-// Whether composed has the answers for the pieces that are done, and no others.
-spec fn has_composed(composed: RangeMap, map: RangeMap, next: RangeMap, done: [Piece]) -> Bool {
+// Whether each of the pieces says what the map does, and no two of them overlap.
+spec fn are_stretches_of(map: RangeMap, pieces: [Piece]) -> Bool {
+  (every first in pieces { map.by_source.agrees_with(:mapped(first)) })
+    and every late in 0..pieces.size {
+      every early in 0..late { are_disjoint(pieces[early].from, pieces[late].from) }
+    }
+}
+
+spec fn are_disjoint(one: Range, another: Range) -> Bool {
+  one.end <= another.start or another.end <= one.start
+}
+
+// Whether composed has the answers for all but the pieces that are left, and no others.
+spec fn has_composed(composed: RangeMap, map: RangeMap, next: RangeMap, left: [Piece]) -> Bool {
   every position: Int {
     every image: Int {
       composed.maps(position, image)
-        == (leads_to(map, next, position, image) and is_covered(done, position))
+        == (leads_to(map, next, position, image) and not is_covered(left, position))
     }
   }
 }
@@ -27,7 +39,7 @@ spec fn is_composing(
   composed: RangeMap,
   map: RangeMap,
   next: RangeMap,
-  done: [Piece],
+  left: [Piece],
   first: Piece,
   reached: Int,
 ) -> Bool {
@@ -35,9 +47,9 @@ spec fn is_composing(
     every image: Int {
       composed.maps(position, image)
         == (leads_to(map, next, position, image)
-          and (is_covered(done, position)
-            or (first.from.start <= position < first.from.end
-              and first.exact_image(position) < reached)))
+          and not is_covered(left, position)
+          and not (first.from.start <= position < first.from.end
+            and first.exact_image(position) >= reached))
     }
   }
 }
@@ -48,13 +60,13 @@ proof fn step_is_sound(
   composed: RangeMap,
   map: RangeMap,
   next: RangeMap,
-  done: [Piece],
+  left: [Piece],
   first: Piece,
   step: Part,
 ) {
   require map.by_source.agrees_with(:mapped(first)), next.by_source.agrees_with(step)
-  require every earlier in done { earlier.from.end <= first.from.start }
-  require is_composing(composed, map, next, done, first, step.from().start)
+  require every later in left { are_disjoint(first.from, later.from) }
+  require is_composing(composed, map, next, left, first, step.from().start)
 
   claim every position: Int {
     every image: Int {

@@ -1,6 +1,7 @@
 // Laws about several calls. This file is only here for its proofs, and users can't import it.
 
-import ./rangemap { Piece, Range, RangeMap }
+import ./edits { carry_all, is_pushed_off_at }
+import ./rangemap { Edit, EditListError, Piece, Range, RangeMap }
 
 pub proof fn there_and_back(map: RangeMap, position: Int) {
   claim if map.to_target(position) is some(target) { map.to_source(target) == position }
@@ -40,5 +41,106 @@ pub proof fn neighbors_are_joined(map: RangeMap, early: Piece, late: Piece) {
     another = late.inverse().exact_image(shared)
     prove early.maps(one, shared) and late.maps(another, shared)
     nothing_is_mapped_twice(map, one, another)
+  }
+}
+
+// Returns whether an edit keeps a source position mapped, unless it clears or cuts its target. It
+// never maps one that wasn't.
+pub fn loses_only_its_range(edit map: RangeMap, change: Edit, position: Int) -> Bool {
+  claim result
+
+  before = map.to_target(position)
+  map.apply(change) catch _ { return map.to_target(position) == before }
+  target = before else return map.to_target(position) is none
+  is_dropped = change is (:clear(range) | :cut(range)) and range.has(target)
+  (map.to_target(position) is none) == is_dropped
+}
+
+// Returns whether a clear or an open leaves its range free on the target line.
+pub fn leaves_its_range_free(edit map: RangeMap, change: Edit, target: Int) -> Bool {
+  claim result
+
+  (:clear(range) | :open(range)) = change else return true
+  map.apply(change) catch _ { return true }
+  source = map.to_source(target) else return true
+  prove map.to_target(source) == target
+  not range.has(target)
+}
+
+// Returns whether every kind of edit of an empty range succeeds and changes nothing.
+pub fn empty_edit_does_nothing(map: RangeMap, change: Edit) -> Bool {
+  claim succeeds and result
+
+  (:clear(range) | :cut(range) | :open(range) | :move(range, _) | :reverse(range)) = change
+  if not range.is_empty() { return true }
+
+  var edited = copy map
+  edited.apply(change)
+  edited == map
+}
+
+// Returns whether a list gives the same map or the same refusal as its edits do one by one.
+pub fn list_is_one_by_one(map: RangeMap, changes: [Edit]) -> Bool {
+  claim result
+
+  var listed = copy map, refusal: EditListError? = none
+  listed.apply_all(changes) catch e { refusal = e }
+
+  var stepped = copy map
+  for place, change in changes {
+    invariant if refusal is some(refused) { place <= refused.place }
+    invariant has_made(stepped, map, changes[..place])
+
+    proof overruns_alike(stepped, map, changes, place)
+    stepped.apply(change) catch reason {
+      return refusal == EditListError { place, reason } and listed == map
+    }
+  }
+
+  refusal is none and listed == stepped
+}
+
+// Returns whether applying a list is composing with its own map, which is then never refused.
+pub fn list_is_its_own_map(map: RangeMap, changes: [Edit]) -> Bool {
+  claim succeeds and result
+
+  var edited = copy map
+  edited.apply_all(changes) catch _ { return true }
+  edited == map.then(RangeMap.of_edits(changes))
+}
+
+spec fn has_made(stepped: RangeMap, map: RangeMap, changes: [Edit]) -> Bool {
+  every position: Int {
+    stepped.to_target(position)
+      == if map.to_target(position) is some(target) { carry_all(changes, target) } else { none }
+  }
+}
+
+proof fn overruns_alike(stepped: RangeMap, map: RangeMap, changes: [Edit], place: Int) {
+  require 0 <= place < changes.size, has_made(stepped, map, changes[..place])
+  claim every target: Int {
+    if stepped.to_source(target) is some(source) and changes[place].pushes_off(target) {
+      map.to_target(source) is some(original)
+        and map.to_source(original) == source
+        and is_pushed_off_at(changes, place, original)
+    }
+  } by {
+    if stepped.to_source(target) is some(source) {
+      there_and_back(stepped, target)
+      there_and_back(map, source)
+    }
+  }
+
+  claim every original: Int {
+    if map.to_source(original) is some(source) and is_pushed_off_at(changes, place, original) {
+      stepped.to_target(source) is some(target)
+        and stepped.to_source(target) == source
+        and changes[place].pushes_off(target)
+    }
+  } by {
+    if map.to_source(original) is some(source) {
+      there_and_back(map, original)
+      there_and_back(stepped, source)
+    }
   }
 }

@@ -73,7 +73,6 @@ fn Batch.then(self, next: Batch) -> Batch {
 
     sources = @map.by_target.translate_range(later.range)
     for done, found in sources {
-      invariant are_in_order(overruns, @places.start, later.place + 1)
       invariant is_tracing(
         overruns,
         self,

@@ -145,6 +145,7 @@ fn RangeMap.follow(edit self, next: RangeMap) {
   var lifted = List<Piece>()
   stretches = next.by_source.translate_range(whole_line)
   for at, stretch in stretches {
+    // Each pair is either lifted or still in the map, and next doesn't change those passed over.
     invariant is_lifted_from(old self, self, lifted)
     invariant is_still_below(self, next, boundary(stretches, whole_line.start, at))
 

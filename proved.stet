@@ -124,11 +124,6 @@ proof fn overruns_alike(stepped: RangeMap, map: RangeMap, changes: [Edit], place
         and map.to_source(original) == source
         and is_pushed_off_at(changes, place, original)
     }
-  } by {
-    if stepped.to_source(target) is some(source) {
-      there_and_back(stepped, target)
-      there_and_back(map, source)
-    }
   }
 
   claim every original: Int {
@@ -136,11 +131,6 @@ proof fn overruns_alike(stepped: RangeMap, map: RangeMap, changes: [Edit], place
       stepped.to_target(source) is some(target)
         and stepped.to_source(target) == source
         and changes[place].pushes_off(target)
-    }
-  } by {
-    if map.to_source(original) is some(source) {
-      there_and_back(map, original)
-      there_and_back(stepped, source)
     }
   }
 }

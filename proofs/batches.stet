@@ -114,15 +114,6 @@ proof fn traces_further(
   claim is_tracing(overruns, early, done, later, found.from().end)
 
   trace_is_sound(early.map, found)
-  prove every place: Int {
-    every position: Int {
-      has_overrun(overruns, place, position)
-        == (has_overrun(before, place, position)
-          or (place == later.place
-            and found is :mapped(back)
-            and back.to.start <= position < back.to.end))
-    }
-  }
 }
 
 // A part of a target range names all the positions that go there.
@@ -155,7 +146,6 @@ proof fn both_describe(early: Batch, late: Batch, both: Batch, changes: [Edit]) 
   firsts = changes[early.places.start..early.places.end]
   lasts = changes[late.places.start..late.places.end]
   all = changes[both.places.start..both.places.end]
-  prove all == firsts + lasts
   prove every position: Int { both.map.to_target(position) == carry_all(all, position) } by {
     carries_in_two(firsts, lasts, position)
   }
@@ -183,9 +173,7 @@ proof fn pushes_off_in_two(firsts: [Edit], lasts: [Edit], place: Int, position: 
       or (carry_all(firsts, position) is some(middle)
         and is_pushed_off_at(lasts, place - firsts.size, middle)))
 
-  if 0 <= place < firsts.size { prove (firsts + lasts)[..place] == firsts[..place] }
   if 0 <= place - firsts.size < lasts.size {
-    prove (firsts + lasts)[..place] == firsts + lasts[..place - firsts.size]
     carries_in_two(firsts, lasts[..place - firsts.size], position)
   }
 }

@@ -35,10 +35,7 @@ proof fn stretch_is_closed(map: RangeMap, stretch: Piece, position: Int, image: 
   claim (stretch.from.start <= position < stretch.from.end)
     == (stretch.to.start <= image < stretch.to.end)
 
-  if stretch.from.start <= position < stretch.from.end {
-    prove map.maps(position, stretch.exact_image(position))
-    prove map.to_target(position) == image
-  }
+  if stretch.from.start <= position < stretch.from.end { prove map.to_target(position) == image }
 
   if stretch.to.start <= image < stretch.to.end {
     source = stretch.inverse().exact_image(image)

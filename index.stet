@@ -146,26 +146,38 @@ internal fn Index.clear(edit self, range: Range) {
   var reached = range.start
   while reached < range.end {
     decreases range.end - reached
-    invariant range.start <= reached
+    invariant range.start <= reached <= range.end
     invariant every position: Int {
       every image: Int {
         @maps(position, image)
-          == ((old self).maps(position, image)
-            and not (range.start <= position < min(reached, range.end)))
+          == ((old self).maps(position, image) and not (range.start <= position < reached))
       }
     }
 
     piece = @piece_at_or_after(reached) else break
-    if piece.from.start >= range.end { break }
+    taken = piece.from.overlap(Range(reached, range.end)) else break
 
     @discard(piece)
-    if piece.clip(range.below()) is some(head) { @add(head) }
-    if piece.clip(range.above()) is some(tail) {
-      proof is_free_if_unmapped(self, tail.from)
-      @add(tail)
-    }
+    @add_outside(piece, taken)
+    reached = taken.end
+  }
+}
 
-    reached = piece.from.end
+// Adds what a free piece has on either side of a range.
+fn Index.add_outside(edit self, piece: Piece, range: Range) {
+  proved require @is_free(piece.from)
+  claim every position: Int {
+    every image: Int {
+      @maps(position, image)
+        == ((old self).maps(position, image)
+          or (piece.maps(position, image) and not (range.start <= position < range.end)))
+    }
+  }
+
+  if piece.clip(range.below()) is some(head) { @add(head) }
+  if piece.clip(range.above()) is some(tail) {
+    proof is_free_if_unmapped(self, tail.from)
+    @add(tail)
   }
 }
 

@@ -1,7 +1,12 @@
 # Notes
 
 ## Open questions about the spec
-None.
+- **What should bridging do when a gap's targets are taken?** The ticket bridges every short gap
+  whose neighbors are in line, but another piece may lie between them on the target line. In
+  [0..10 -> 100..110, 12..20 -> 112..120, 50..51 -> 111..112], bridging 10..12 would map target 111
+  twice, against rule 1, and unmapping source 50 to make room would break rule 14. For now, that
+  whole gap stays open and isn't counted, and the other gaps are still bridged. Is that what you
+  want, or should the caller be told?
 
 ## Rules that must always hold
 1. No position on either side is mapped twice.
@@ -10,7 +15,7 @@ None.
    changes nothing.
 4. The pieces and gaps of a translated range add up to its length, and say the same as translating
    each of its positions. They're as few as they can be.
-5. Neighboring pieces that continue each other are joined, whatever inserts and edits made them.
+5. Neighboring pieces that continue each other are joined, whatever calls made them.
 6. A composed map gives the same answers as using its parts in turn, except that an empty chain
    doesn't map the largest Int.
 7. Two maps are equal exactly when they give the same answers.
@@ -21,6 +26,11 @@ None.
 11. No edit overflows, however wide its range.
 12. A single edit takes no time for the pieces that it leaves alone, and a long list doesn't take
     quadratic time, whether it's applied or made into a map.
+13. Bridging closes each gap between two pieces that's no longer than the limit, whose neighbors are
+    in line, and whose targets are all free. It maps nothing else, and returns how many it closed.
+14. After bridging, every position that was mapped goes where it did before.
+15. Bridging again with the same limit returns 0 and changes nothing.
+16. Bridging doesn't overflow, however far apart two pieces are, or take quadratic time.
 
 ## Other rules
 - Inserting two empty ranges succeeds and maps nothing. An empty range translates to no parts.

@@ -108,6 +108,25 @@ internal fn Piece.join(self, next: Piece) -> Piece? {
   }
 }
 
+// Returns the piece that would fill the gap between this one and next, if there is one and they're
+// in line across it.
+internal fn Piece.bridge_to(self, next: Piece) -> Piece? {
+  if @from.end >= next.from.start { return none }
+
+  gap = Range(@from.end, next.from.start)
+  if @can_run(:forward)
+      and next.can_run(:forward)
+      and i128(next.to.start) - @to.end == gap.length() {
+    Piece(gap, Range(@to.end, next.to.start), :forward)
+  } else if @can_run(:reversed)
+      and next.can_run(:reversed)
+      and i128(@to.start) - next.to.end == gap.length() {
+    Piece(gap, Range(next.to.end, @to.start), :reversed)
+  } else {
+    none
+  }
+}
+
 // Whether the piece takes each of its positions to itself.
 internal fn Piece.is_still(self) -> Bool { @from == @to and @direction is :forward }
 

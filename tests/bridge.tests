@@ -1,5 +1,6 @@
 import rangemap { Range, RangeMap }
-import ./samples { bottom, flat, single, top }
+import ./model { Length, Model, insert_into_both }
+import ./samples { Sketch, WidePair, apply_to_both, bottom, expect_same_pieces, flat, single, top }
 
 fn broken() -> RangeMap {
   var map = single(Range(0, 10), Range(100, 110))
@@ -113,4 +114,55 @@ test "a single position that's in line both ways is only bridged across its shor
   late.insert(Range(5, 6), Range(1, 2))
   expect late.bridge_gaps(2) == 1
   expect "{late}" == "[0..1 -> 0..1, 3..6 -> 1..4 reversed]"
+}
+
+fn bridge_both(edit map: RangeMap, edit model: Model, limit: Int) {
+  expect map.bridge_gaps(limit) == model.bridge_gaps(limit)
+  expect_same_pieces(map, model)
+  expect_no_bridge(map, limit)
+}
+
+const width = 6
+
+// Tries each way of mapping the sources from the given one on, or of leaving them out.
+fn bridge_every_map(map: RangeMap, model: Model, source: Int, limit: Int) {
+  if source == width {
+    var bridged = copy map, expected = copy model
+    bridge_both(edit bridged, edit expected, limit)
+    return
+  }
+
+  bridge_every_map(map, model, source + 1, limit)
+  for target in 0..width {
+    if model.to_source(target) is not none { continue }
+    var larger = copy map, expected = copy model
+    from = Range(source, source + 1)
+    insert_into_both(edit larger, edit expected, from, Range(target, target + 1), :forward)
+    bridge_every_map(larger, expected, source + 1, limit)
+  }
+}
+
+test "every map of six positions is bridged as the model is" {
+  bridge_every_map(RangeMap(), Model {}, 0, each(0..width - 1))
+}
+
+// A nick clears one target of a pair, so that there's often a gap to bridge.
+type Step = insert(WidePair) | nick(WidePair) | apply(Sketch) | bridge(Length)
+
+test "bridging among edits and inserts anywhere on the line agrees with the model" (
+  steps: List<Step>,
+) {
+  var map = RangeMap(), model = Model {}
+  for step in steps {
+    match step {
+      :insert(pair) => pair.insert_into(edit map, edit model)
+      :nick(pair) => {
+        pair.insert_into(edit map, edit model)
+        second = min(pair.target.position(), top - 3) + 1
+        apply_to_both(edit map, edit model, :clear(Range(second, second + 1)))
+      }
+      :apply(sketch) => apply_to_both(edit map, edit model, sketch.to_edit())
+      :bridge(limit) => bridge_both(edit map, edit model, limit)
+    }
+  }
 }

@@ -1,8 +1,6 @@
 import rangemap { Edit, EditError, Range, RangeMap }
 import ./model { Model, Pair, build }
-import ./samples {
-  Sketch, WidePair, bottom, expect_same_pieces, flat, mixed, near_the_end, single, top,
-}
+import ./samples { Sketch, WidePair, apply_to_both, bottom, flat, mixed, near_the_end, single, top }
 
 test "a cut is undone by opening the range and inserting it again" {
   var map = flat()
@@ -75,13 +73,6 @@ test "the source line is edited by way of the inverse" {
   map.apply(:cut(Range(5, 22)))
   map = map.inverse()
   expect "{map}" == "[0..5 -> 100..105, 5..13 -> 110..118 reversed]"
-}
-
-fn apply_to_both(edit map: RangeMap, edit model: Model, change: Edit) {
-  var refusal: EditError? = none
-  map.apply(change) catch e { refusal = e }
-  expect refusal == model.apply(change)
-  expect_same_pieces(map, model)
 }
 
 test "every short edit of a crowded map agrees with the model" (pairs: List<Pair>) {

@@ -88,6 +88,38 @@ pub fn edited(change: Edit, position: Int) -> i128? {
   }
 }
 
+// Bridges one gap after another, and returns how many.
+pub fn Model.bridge_gaps(edit self, limit: Int) -> Int {
+  var count = 0
+  links = @links.sorted()
+  for at in 1..links.size {
+    (last, x) = links[at - 1]
+    (b, y) = links[at]
+    a = last + 1
+    length = i128(b) - a
+    if length == 0 or length > limit { continue }
+
+    step = if x < y { 1 } else { -1 }
+    direction: Direction = if x < y { :forward } else { :reversed }
+    if (i128(y) - x).abs() != length + 1 { continue }
+    if not (@runs(a - 1, direction) and @runs(b, direction)) { continue }
+    if @links.any(((_, target)) => min(x, y) < target < max(x, y)) { continue }
+
+    for source in a..b { @links.push((source, x + step * (source - last))) }
+    count += 1
+  }
+
+  count
+}
+
+// Whether the piece that holds a position counts as running in a direction.
+fn Model.runs(self, position: Int, direction: Direction) -> Bool {
+  @pieces().any(piece => {
+    piece.from.start <= position < piece.from.end
+      and (piece.direction == direction or piece.from.end == piece.from.start + 1)
+  })
+}
+
 pub fn Model.range_to_target(self, start: Int, end: Int) -> List<Part> {
   inside = Model { links: @links.filter(((source, _)) => start <= source < end) }
   pieces = inside.pieces()

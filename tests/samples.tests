@@ -1,6 +1,6 @@
 // The maps and edits that the tests of editing share.
 
-import rangemap { Direction, Edit, Range, RangeMap }
+import rangemap { Direction, Edit, EditError, Range, RangeMap }
 import ./model { Length, Model, insert_into_both }
 
 pub const top = Int.max_value()
@@ -71,4 +71,11 @@ pub fn WidePair.insert_into(self, edit map: RangeMap, edit model: Model) {
 pub fn expect_same_pieces(map: RangeMap, model: Model) {
   expect map.pieces() == model.pieces()
   expect map.inverse().pieces() == model.inverse().pieces()
+}
+
+pub fn apply_to_both(edit map: RangeMap, edit model: Model, change: Edit) {
+  var refusal: EditError? = none
+  map.apply(change) catch e { refusal = e }
+  expect refusal == model.apply(change)
+  expect_same_pieces(map, model)
 }

@@ -51,6 +51,17 @@ fn small_edits(edit rng: random.Rng, length: Int) -> List<Edit> {
   })
 }
 
+// Returns a line that breaks at every tenth position.
+fn dashes() -> RangeMap {
+  var map = RangeMap()
+  for start in 0..piece_count * 10 by 10 {
+    dash = Range(start, start + 9)
+    map.insert(dash, dash)
+  }
+
+  map
+}
+
 fn timed<T: Owned, E>(label: Str, work: fn() -> T fails E) -> T fails E {
   start = Clock.monotonic()
   outcome = work()
@@ -82,8 +93,12 @@ fn main() {
     for at in positions { edited.apply(:reverse(Range(at, at + 3))) }
   })
 
+  var dashed = dashes()
+  bridged = timed("bridging a million gaps", () => dashed.bridge_gaps(1))
+
   Console.print("{mapped} positions mapped, {parts.size} parts, {composed.pieces().size} composed")
   Console.print("there and back: {undone}")
   Console.print("{history.pieces().size} pieces are left after the cuts")
   Console.print("{own.pieces().size} in the map of the edits, {edited.pieces().size} reversed")
+  Console.print("{bridged} gaps bridged: {dashed}")
 }

@@ -176,3 +176,29 @@ test "a long list is refused at the one open that goes off the end" {
   changes = places(20_000, :scattered).flat_map(at => edits_at(:open, start + at))
   expect map.apply_all(changes) fails EditListError { place: 19_000, reason: :off_the_end }
 }
+
+test "99,999 gaps are bridged in one call" {
+  var map = RangeMap()
+  for k in 0..100_000 {
+    map.insert(Range(10 * k, 10 * k + 9), Range(10 * k, 10 * k + 9))
+  }
+
+  expect map.bridge_gaps(1) == 99_999
+  expect "{map}" == "[0..999999 -> 0..999999]"
+}
+
+test "bridging is quick when the map stays large, and many gaps have their targets taken" {
+  starts = places(30_000, each(Order.all))
+  var map = RangeMap()
+  for k, target in starts {
+    // Of each block's two gaps, the second is blocked by a position from far away.
+    for step in [0, 2, 4] {
+      map.insert(Range(10 * k + step, 10 * k + step + 1), Range(target + step, target + step + 1))
+    }
+
+    map.insert(Range(length + 2 * k, length + 2 * k + 1), Range(target + 3, target + 4))
+  }
+
+  expect map.bridge_gaps(1) == starts.size
+  expect map.pieces().size == 3 * starts.size
+}

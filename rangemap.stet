@@ -5,7 +5,7 @@ pub module
 
 must only panic explicitly
 
-part batch, bridging, editing, proofs/batches, proofs/composition, proofs/lifting
+part batch, bridging, editing, proofs/batches, proofs/bridges, proofs/composition, proofs/lifting
 
 import ./edits { any_maps, carry_all, is_pushed_off_at }
 import ./index {

@@ -1,0 +1,136 @@
+// Why `RangeMap.bridge_gaps` finds every gap that it should, and has room for all of their bridges.
+// Nothing here is compiled.
+
+part of rangemap
+
+// Whether the piece fills a gap that can be bridged, and does so in the right direction.
+spec fn is_bridge(map: RangeMap, limit: Int, bridge: Piece) -> Bool {
+  can_bridge(map, limit, bridge.from.start, bridge.from.end)
+    and map.to_target(bridge.from.start - 1) is some(x)
+    and map.to_target(bridge.from.end) is some(y)
+    and bridge.to.start == min(x, y) + 1
+    and (bridge.from.length() == 1 or (bridge.direction is :forward) == (x < y))
+}
+
+spec fn are_bridges(map: RangeMap, limit: Int, bridges: [Piece]) -> Bool {
+  (every bridge in bridges { is_bridge(map, limit, bridge) }) and every late in 0..bridges.size {
+    every early in 0..late { bridges[early].from.end <= bridges[late].from.start }
+  }
+}
+
+// Whether larger is the map with the pieces added.
+spec fn has_added(larger: RangeMap, map: RangeMap, added: [Piece]) -> Bool {
+  every position: Int {
+    every image: Int {
+      larger.maps(position, image)
+        == (map.maps(position, image) or any_maps(added, position, image))
+    }
+  }
+}
+
+// The pieces on either side of a gap, and a look at the target line, say whether it can be bridged.
+proof fn neighbors_decide(map: RangeMap, limit: Int, at: Int) {
+  require 1 <= at < map.pieces().size
+
+  spec early = map.pieces()[at - 1]
+  spec late = map.pieces()[at]
+  claim if early.bridge_to(late) is some(bridge)
+      and bridge.from.length() <= limit
+      and not map.has_target_in(bridge.to) {
+    is_bridge(map, limit, bridge)
+  } else {
+    not can_bridge(map, limit, early.from.end, late.from.start)
+  }
+
+  prove map.to_target(early.from.end - 1) == early.exact_image(early.from.end - 1)
+  prove map.to_target(late.from.start) == late.exact_image(late.from.start)
+  prove every source in early.from.end..late.from.start { map.to_target(source) is none }
+  if early.from.length() > 1 {
+    prove map.maps(early.from.end - 2, early.exact_image(early.from.end - 2))
+    prove map.to_source(early.exact_image(early.from.end - 2)) is not none
+  }
+
+  if late.from.length() > 1 {
+    prove map.maps(late.from.start + 1, late.exact_image(late.from.start + 1))
+    prove map.to_source(late.exact_image(late.from.start + 1)) is not none
+  }
+}
+
+// Whether there's a bridge for each gap between the pieces that can have one.
+spec fn has_bridges_for(map: RangeMap, limit: Int, pieces: [Piece], bridges: [Piece]) -> Bool {
+  every at in 1..pieces.size {
+    if can_bridge(map, limit, pieces[at - 1].from.end, pieces[at].from.start) {
+      has_span(bridges, pieces[at - 1].from.end, pieces[at].from.start)
+    }
+  }
+}
+
+spec fn has_span(bridges: [Piece], a: Int, b: Int) -> Bool {
+  any bridge in bridges { bridge.from.start == a and bridge.from.end == b }
+}
+
+proof fn has_every_bridge(map: RangeMap, limit: Int, bridges: [Piece]) {
+  require are_bridges(map, limit, bridges), has_bridges_for(map, limit, map.pieces(), bridges)
+  claim every position: Int {
+    every image: Int {
+      any_maps(bridges, position, image) == is_bridged(map, limit, position, image)
+    }
+  }
+
+  prove every a: Int {
+    every b: Int {
+      if can_bridge(map, limit, a, b) { has_span(bridges, a, b) }
+    }
+  } by {
+    lies_between_neighbors(map, limit, a, b)
+  }
+}
+
+proof fn lies_between_neighbors(map: RangeMap, limit: Int, a: Int, b: Int) {
+  require can_bridge(map, limit, a, b)
+
+  spec all = map.pieces()
+  claim any at in 1..all.size { all[at - 1].from.end == a and all[at].from.start == b }
+
+  early = all.find_where(piece => piece.from.has(a - 1)) else never
+  late = all.find_where(piece => piece.from.has(b)) else never
+  prove not all[early].maps(a, all[early].exact_image(a))
+  prove not all[late].maps(b - 1, all[late].exact_image(b - 1))
+  prove early < late
+  next = all[early + 1]
+  prove map.maps(next.from.start, next.exact_image(next.from.start))
+  prove late == early + 1
+}
+
+proof fn has_room_for_bridge(
+  larger: RangeMap,
+  map: RangeMap,
+  limit: Int,
+  bridges: [Piece],
+  at: Int,
+) {
+  require 0 <= at < bridges.size,
+    are_bridges(map, limit, bridges),
+    has_added(larger, map, bridges[..at])
+  claim larger.by_source.is_free(bridges[at].from) and larger.by_target.is_free(bridges[at].to)
+
+  prove every early in 0..at { are_disjoint(bridges[early].to, bridges[at].to) } by {
+    share_no_target(map, limit, bridges[early], bridges[at])
+  }
+
+  is_free_if_unmapped(larger.by_source, bridges[at].from)
+  is_free_if_unmapped(larger.by_target, bridges[at].to)
+}
+
+// Each fills a whole gap on the target line, so two that met there would have the same neighbors.
+proof fn share_no_target(map: RangeMap, limit: Int, early: Piece, late: Piece) {
+  require is_bridge(map, limit, early),
+    is_bridge(map, limit, late),
+    early.from.end <= late.from.start
+  claim are_disjoint(early.to, late.to)
+
+  prove map.to_target(early.from.start - 1) is some(x) and map.to_source(x) == early.from.start - 1
+  prove map.to_target(early.from.end) is some(y) and map.to_source(y) == early.from.end
+  prove map.to_target(late.from.start - 1) is some(x) and map.to_source(x) == late.from.start - 1
+  prove map.to_target(late.from.end) is some(y) and map.to_source(y) == late.from.end
+}

@@ -8,15 +8,14 @@ part of rangemap
 pub fn RangeMap.bridge_gaps(edit self, limit: Int) -> Size {
   claim never panics except [index.too_many_pieces]
   claim terminates
-  claim every position: Int {
-    every image: Int {
-      @maps(position, image)
-        == ((old self).maps(position, image) or is_bridged(old self, limit, position, image))
-    }
-  }
-
+  claim has_bridged(self, old self, limit)
   claim result == count_bridgeable(old self, limit, (old self).pieces())
   claim if result == 0 { identical(self, old self) }
+  claim if limit <= 0 { result == 0 }
+
+  // One call leaves nothing for another with the same limit.
+  claim is_fully_bridged(self, limit) by { leaves_no_bridge(self, old self, limit) }
+  claim if is_fully_bridged(old self, limit) { result == 0 }
 
   // A bridge fills a whole gap on the target line too, so no two of them want the same target.
   bridges = @bridges(limit)
@@ -66,7 +65,7 @@ fn RangeMap.bridges(self, limit: Int) -> List<Piece> {
 
 // Whether a..b is a whole gap within the limit, with neighbors in line and free targets. It needn't
 // ask which way a neighbor runs, since one that ran the wrong way would take one of those targets.
-spec fn can_bridge(map: RangeMap, limit: Int, a: Int, b: Int) -> Bool {
+internal spec fn can_bridge(map: RangeMap, limit: Int, a: Int, b: Int) -> Bool {
   Int.min_value() < a < b <= Int.max_value()
     and b - a <= limit
     and map.to_target(a - 1) is some(x)
@@ -78,7 +77,7 @@ spec fn can_bridge(map: RangeMap, limit: Int, a: Int, b: Int) -> Bool {
 
 // Whether the position is in a gap that can be bridged, and the image is as far from the gap's
 // neighbors' images as the position is from those neighbors.
-spec fn is_bridged(map: RangeMap, limit: Int, position: Int, image: Int) -> Bool {
+internal spec fn is_bridged(map: RangeMap, limit: Int, position: Int, image: Int) -> Bool {
   any a: Int {
     any b: Int {
       can_bridge(map, limit, a, b) and goes_between(map, a, b, position, image)
@@ -91,6 +90,22 @@ spec fn goes_between(map: RangeMap, a: Int, b: Int, position: Int, image: Int) -
     and map.to_target(a - 1) is some(x)
     and map.to_target(b) is some(y)
     and image == if x < y { x + (position - a + 1) } else { x - (position - a + 1) }
+}
+
+// Whether bridged is the map with all of those gaps filled, and no other change.
+spec fn has_bridged(bridged: RangeMap, map: RangeMap, limit: Int) -> Bool {
+  every position: Int {
+    every image: Int {
+      bridged.maps(position, image)
+        == (map.maps(position, image) or is_bridged(map, limit, position, image))
+    }
+  }
+}
+
+spec fn is_fully_bridged(map: RangeMap, limit: Int) -> Bool {
+  every a: Int {
+    every b: Int { not can_bridge(map, limit, a, b) }
+  }
 }
 
 // How many of the gaps between consecutive pieces can be bridged.

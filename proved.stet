@@ -1,7 +1,7 @@
 // Laws about several calls. This file is only here for its proofs, and users can't import it.
 
 import ./edits { carry_all, is_pushed_off_at }
-import ./rangemap { Edit, EditListError, Piece, Range, RangeMap }
+import ./rangemap { Edit, EditListError, Piece, Range, RangeMap, can_bridge, is_bridged }
 
 pub proof fn there_and_back(map: RangeMap, position: Int) {
   claim if map.to_target(position) is some(target) { map.to_source(target) == position }
@@ -109,6 +109,46 @@ pub fn list_is_its_own_map(map: RangeMap, changes: [Edit]) -> Bool {
   edited == map.then(RangeMap.of_edits(changes))
 }
 
+// Returns whether bridging keeps a position's answer on each side where it had one.
+pub fn bridging_keeps_what_is_mapped(map: RangeMap, limit: Int, position: Int) -> Bool {
+  claim result
+
+  var bridged = copy map
+  _ = bridged.bridge_gaps(limit)
+  (map.to_target(position) is none or bridged.to_target(position) == map.to_target(position))
+    and (map.to_source(position) is none or bridged.to_source(position) == map.to_source(position))
+}
+
+// Returns whether bridging again with the same limit returns 0 and changes nothing.
+pub fn bridging_again_does_nothing(edit map: RangeMap, limit: Int) -> Bool {
+  claim result
+
+  _ = map.bridge_gaps(limit)
+  var again = copy map
+  again.bridge_gaps(limit) == 0 and again == map
+}
+
+// Returns whether bridging brings back a position that a short clear took from inside a piece.
+pub fn bridging_mends_a_clear(
+  map: RangeMap,
+  piece: Piece,
+  lost: Range,
+  limit: Int,
+  position: Int,
+) -> Bool {
+  require map.pieces().has(piece), piece.to.start < lost.start, lost.end < piece.to.end
+  require i128(lost.length()) <= limit, lost.has(position)
+  claim succeeds and result
+
+  var mended = copy map
+  mended.apply(:clear(lost))
+  proof clear_is_bridged(map, mended, piece, lost, limit, position)
+  _ = mended.bridge_gaps(limit)
+  source = map.to_source(position) else return false
+  prove mended.to_target(source) == position
+  mended.to_source(position) == source
+}
+
 spec fn has_made(stepped: RangeMap, map: RangeMap, changes: [Edit]) -> Bool {
   every position: Int {
     stepped.to_target(position)
@@ -133,4 +173,40 @@ proof fn overruns_alike(stepped: RangeMap, map: RangeMap, changes: [Edit], place
         and changes[place].pushes_off(target)
     }
   }
+}
+
+proof fn clear_is_bridged(
+  map: RangeMap,
+  cleared: RangeMap,
+  piece: Piece,
+  lost: Range,
+  limit: Int,
+  position: Int,
+) {
+  require map.pieces().has(piece), piece.to.start < lost.start, lost.end < piece.to.end
+  require lost.length() <= limit, lost.has(position)
+  require every source: Int {
+    cleared.to_target(source)
+      == if map.to_target(source) is some(target) and not lost.has(target) { target } else { none }
+  }
+
+  claim map.to_source(position) is some(source) and is_bridged(cleared, limit, source, position)
+
+  back = piece.inverse()
+  a = min(back.exact_image(lost.start), back.exact_image(lost.end - 1))
+  b = a + lost.length()
+  prove every source in a - 1..b + 1 { map.to_target(source) == piece.exact_image(source) } by {
+    prove piece.maps(source, piece.exact_image(source))
+  }
+
+  prove every target in lost.start..lost.end { cleared.to_source(target) is none } by {
+    if cleared.to_source(target) is some(source) { prove cleared.to_target(source) == target }
+  }
+
+  prove cleared.to_target(a - 1) == piece.exact_image(a - 1)
+  prove cleared.to_target(b) == piece.exact_image(b)
+  prove every source in a..b { cleared.to_target(source) is none }
+  prove can_bridge(cleared, limit, a, b)
+  prove map.to_target(back.exact_image(position)) == position
+  prove map.to_source(position) == back.exact_image(position)
 }

@@ -134,3 +134,58 @@ proof fn share_no_target(map: RangeMap, limit: Int, early: Piece, late: Piece) {
   prove map.to_target(late.from.start - 1) is some(x) and map.to_source(x) == late.from.start - 1
   prove map.to_target(late.from.end) is some(y) and map.to_source(y) == late.from.end
 }
+
+proof fn leaves_no_bridge(bridged: RangeMap, map: RangeMap, limit: Int) {
+  require has_bridged(bridged, map, limit)
+  claim is_fully_bridged(bridged, limit)
+
+  prove every a: Int {
+    every b: Int { not can_bridge(bridged, limit, a, b) }
+  } by {
+    if can_bridge(bridged, limit, a, b) { was_bridgeable(bridged, map, limit, a, b) }
+  }
+}
+
+// No bridge ends beside a gap, so a gap that's left has the neighbors that it had before.
+proof fn was_bridgeable(bridged: RangeMap, map: RangeMap, limit: Int, a: Int, b: Int) {
+  require has_bridged(bridged, map, limit), can_bridge(bridged, limit, a, b)
+  claim can_bridge(map, limit, a, b) and bridged.to_target(a) is not none
+
+  x = bridged.to_target(a - 1) else never
+  y = bridged.to_target(b) else never
+  prove every source in a..b { map.to_target(source) is none } by {
+    if map.to_target(source) is some(image) { prove bridged.maps(source, image) }
+  }
+
+  prove every target in min(x, y) + 1..max(x, y) { map.to_source(target) is none } by {
+    if map.to_source(target) is some(source) { prove bridged.maps(source, target) }
+  }
+
+  prove every start: Int {
+    every end: Int {
+      if can_bridge(map, limit, start, end) {
+        not (start <= a - 1 < end) and not (start <= b < end)
+      }
+    }
+  } by {
+    if can_bridge(map, limit, start, end) {
+      if start <= a - 1 < end { is_filled(bridged, map, limit, start, end, a) }
+      if start <= b < end { is_filled(bridged, map, limit, start, end, b - 1) }
+    }
+  }
+
+  prove map.to_target(a - 1) == x
+  prove map.to_target(b) == y
+  is_filled(bridged, map, limit, a, b, a)
+}
+
+proof fn is_filled(bridged: RangeMap, map: RangeMap, limit: Int, a: Int, b: Int, position: Int) {
+  require has_bridged(bridged, map, limit), can_bridge(map, limit, a, b), a - 1 <= position <= b
+  claim bridged.to_target(position) is not none
+
+  x = map.to_target(a - 1) else never
+  y = map.to_target(b) else never
+  image = if x < y { x + (position - a + 1) } else { x - (position - a + 1) }
+  if a <= position < b { prove goes_between(map, a, b, position, image) }
+  prove bridged.maps(position, image)
+}

@@ -20,8 +20,8 @@ pub fn RangeMap.bridge_gaps(edit self, limit: Int) -> Size {
   // A bridge fills a whole gap on the target line too, so no two of them want the same target.
   bridges = @bridges(limit)
   for at, bridge in bridges {
+    // Only the bridges so far have been added.
     invariant has_added(self, old self, bridges[..at])
-    invariant if at == 0 { identical(self, old self) }
 
     proof has_room_for_bridge(self, old self, limit, bridges, at)
     @add(bridge)

@@ -206,7 +206,8 @@ proof fn clear_is_bridged(
   prove cleared.to_target(a - 1) == piece.exact_image(a - 1)
   prove cleared.to_target(b) == piece.exact_image(b)
   prove every source in a..b { cleared.to_target(source) is none }
+
+  // The sources that were lost are a gap, with the rest of the piece in line on either side.
   prove can_bridge(cleared, limit, a, b)
   prove map.to_target(back.exact_image(position)) == position
-  prove map.to_source(position) == back.exact_image(position)
 }

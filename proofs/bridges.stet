@@ -96,7 +96,6 @@ proof fn lies_between_neighbors(map: RangeMap, limit: Int, a: Int, b: Int) {
   late = all.find_where(piece => piece.from.has(b)) else never
   prove not all[early].maps(a, all[early].exact_image(a))
   prove not all[late].maps(b - 1, all[late].exact_image(b - 1))
-  prove early < late
   next = all[early + 1]
   prove map.maps(next.from.start, next.exact_image(next.from.start))
   prove late == early + 1
@@ -131,6 +130,8 @@ proof fn share_no_target(map: RangeMap, limit: Int, early: Piece, late: Piece) {
 
   prove map.to_target(early.from.start - 1) is some(x) and map.to_source(x) == early.from.start - 1
   prove map.to_target(early.from.end) is some(y) and map.to_source(y) == early.from.end
+
+  // The other's neighbors take targets too, so neither bridge can reach past them.
   prove map.to_target(late.from.start - 1) is some(x) and map.to_source(x) == late.from.start - 1
   prove map.to_target(late.from.end) is some(y) and map.to_source(y) == late.from.end
 }
@@ -146,20 +147,16 @@ proof fn leaves_no_bridge(bridged: RangeMap, map: RangeMap, limit: Int) {
   }
 }
 
-// No bridge ends beside a gap, so a gap that's left has the neighbors that it had before.
+// No bridge ends beside a gap, so a gap that's left has the neighbors that it had before. It would
+// then have been filled, so there's no such gap.
 proof fn was_bridgeable(bridged: RangeMap, map: RangeMap, limit: Int, a: Int, b: Int) {
   require has_bridged(bridged, map, limit), can_bridge(bridged, limit, a, b)
   claim can_bridge(map, limit, a, b) and bridged.to_target(a) is not none
 
   x = bridged.to_target(a - 1) else never
   y = bridged.to_target(b) else never
-  prove every source in a..b { map.to_target(source) is none } by {
-    if map.to_target(source) is some(image) { prove bridged.maps(source, image) }
-  }
-
-  prove every target in min(x, y) + 1..max(x, y) { map.to_source(target) is none } by {
-    if map.to_source(target) is some(source) { prove bridged.maps(source, target) }
-  }
+  prove every source in a..b { map.to_target(source) is none }
+  prove every target in min(x, y) + 1..max(x, y) { map.to_source(target) is none }
 
   prove every start: Int {
     every end: Int {
@@ -174,8 +171,6 @@ proof fn was_bridgeable(bridged: RangeMap, map: RangeMap, limit: Int, a: Int, b:
     }
   }
 
-  prove map.to_target(a - 1) == x
-  prove map.to_target(b) == y
   is_filled(bridged, map, limit, a, b, a)
 }
 
@@ -187,5 +182,4 @@ proof fn is_filled(bridged: RangeMap, map: RangeMap, limit: Int, a: Int, b: Int,
   y = map.to_target(b) else never
   image = if x < y { x + (position - a + 1) } else { x - (position - a + 1) }
   if a <= position < b { prove goes_between(map, a, b, position, image) }
-  prove bridged.maps(position, image)
 }

@@ -129,7 +129,6 @@ proof fn share_no_target(map: RangeMap, limit: Int, early: Piece, late: Piece) {
   claim are_disjoint(early.to, late.to)
 
   prove map.to_target(early.from.start - 1) is some(x) and map.to_source(x) == early.from.start - 1
-  prove map.to_target(early.from.end) is some(y) and map.to_source(y) == early.from.end
 
   // The other's neighbors take targets too, so neither bridge can reach past them.
   prove map.to_target(late.from.start - 1) is some(x) and map.to_source(x) == late.from.start - 1

@@ -31,6 +31,7 @@
 14. After bridging, every position that was mapped goes where it did before.
 15. Bridging again with the same limit returns 0 and changes nothing.
 16. Bridging doesn't overflow, however far apart two pieces are, or take quadratic time.
+17. The package's claims never stop the release of a program that uses it rightly.
 
 ## Other rules
 - Inserting two empty ranges succeeds and maps nothing. An empty range translates to no parts.

@@ -4,11 +4,13 @@ import ./edits { carry_all, is_pushed_off_at }
 import ./rangemap { Edit, EditListError, Piece, Range, RangeMap, can_bridge, is_bridged }
 
 pub proof fn there_and_back(map: RangeMap, position: Int) {
+  require Int.min_value() <= position <= Int.max_value()
   claim if map.to_target(position) is some(target) { map.to_source(target) == position }
   claim if map.to_source(position) is some(source) { map.to_target(source) == position }
 }
 
 pub proof fn nothing_is_mapped_twice(map: RangeMap, one: Int, another: Int) {
+  require Int.min_value() <= one <= Int.max_value(), Int.min_value() <= another <= Int.max_value()
   require one != another
   claim map.to_target(one) is none or map.to_target(one) != map.to_target(another)
   claim map.to_source(one) is none or map.to_source(one) != map.to_source(another)
@@ -184,7 +186,7 @@ proof fn clear_is_bridged(
   position: Int,
 ) {
   require map.pieces().has(piece), piece.to.start < lost.start, lost.end < piece.to.end
-  require lost.length() <= limit, lost.has(position)
+  require lost.length() <= limit, lost.start <= position < lost.end
   require every source: Int {
     cleared.to_target(source)
       == if map.to_target(source) is some(target) and not lost.has(target) { target } else { none }

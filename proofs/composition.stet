@@ -1,4 +1,7 @@
 // Why `RangeMap.then` gives the same answers as its two maps do in turn. Nothing here is compiled.
+//
+// A proof's numbers have no limit, so a lemma that passes a position to code requires that it fits
+// in an Int. The package's own proof would infer that, but an importer's may not.
 
 part of rangemap
 
@@ -106,6 +109,7 @@ proof fn answers_through(
   position: Int,
   image: Int,
 ) {
+  require Int.min_value() <= position <= Int.max_value()
   require map.by_source.agrees_with(:mapped(first)), next.by_source.agrees_with(step)
   claim (step is :mapped(second)
       and first.then(second) is some(both)
@@ -129,6 +133,7 @@ proof fn leads_from_one(map: RangeMap, next: RangeMap, one: Int, another: Int, i
 }
 
 proof fn answers_in_turn(composed: RangeMap, map: RangeMap, next: RangeMap, position: Int) {
+  require Int.min_value() <= position <= Int.max_value()
   require every image: Int {
     composed.maps(position, image) == leads_to(map, next, position, image)
   }
@@ -142,6 +147,7 @@ proof fn answers_in_turn(composed: RangeMap, map: RangeMap, next: RangeMap, posi
 }
 
 proof fn goes_back_in_turn(composed: RangeMap, map: RangeMap, next: RangeMap, image: Int) {
+  require Int.min_value() <= image <= Int.max_value()
   require every position: Int {
     composed.maps(position, image) == leads_to(map, next, position, image)
   }

@@ -1,5 +1,5 @@
 #!/bin/sh
-# Publishing reports no problem with the package's claims.
+# Publishing reports no problem, and a program that trusts the result can rely on each call's claims.
 . test/helpers.sh
 
 # Publishing writes a file in the package's folder, so it's given a copy.
@@ -9,3 +9,11 @@ cp -R ./* "$work/rangemap"
   fail "The package wasn't published."
 
 if grep -Eq 'error:|warning:|will have to prove' "$work/log"; then fail "It reported a problem."; fi
+
+new_program "$work"/published/*.tar <tests/importers/every_call.stet
+sed 's|^package local/rangemap .*|& trusted|' "$program/package.stet" >"$work/trusting"
+mv "$work/trusting" "$program/package.stet"
+
+(cd "$program" && stet prove) >"$work/log" 2>&1 || fail "The trusting program wasn't proved."
+grep -q '^Assumed .* local/rangemap' "$work/log" || fail "The package's claims weren't assumed."
+expect_release_prints 4 2 0 3 'true true' true 0 '[0..10 -> 5..15]'

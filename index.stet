@@ -1,6 +1,6 @@
 // One direction of a map: pieces that don't overlap, in order of the positions that they come from.
 
-part proofs/equality, proofs/fewest
+part lemmas/equality, lemmas/fewest
 
 import sorted { SortedMap }
 import ./part { Part, boundary, tiles, total_length }

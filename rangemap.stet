@@ -5,7 +5,9 @@ pub module
 
 must only panic explicitly
 
-part batch, bridging, editing, proofs/batches, proofs/bridges, proofs/composition, proofs/lifting
+// The lemmas mustn't be in proofs/. A program that trusts the package isn't given that folder, and
+// would lose the claims that cite it.
+part batch, bridging, editing, lemmas/batches, lemmas/bridges, lemmas/composition, lemmas/lifting
 
 import ./edits { any_maps, carry_all, is_pushed_off_at }
 import ./index {

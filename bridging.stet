@@ -50,14 +50,14 @@ fn RangeMap.bridges(self, limit: Int) -> List<Piece> {
     invariant has_bridges_for(self, limit, all[..at], bridges)
 
     if at == 0 { continue }
-    proof neighbors_decide(self, limit, at)
+    proof neighbors_decide(self, limit, all, at)
     bridge = all[at - 1].bridge_to(late) else continue
     if i128(bridge.from.length()) <= limit and not @has_target_in(bridge.to) {
       bridges.push(bridge)
     }
   }
 
-  proof has_every_bridge(self, limit, bridges)
+  proof has_every_bridge(self, limit, all, bridges)
   bridges
 }
 

@@ -28,12 +28,24 @@ spec fn has_added(larger: RangeMap, map: RangeMap, added: [Piece]) -> Bool {
   }
 }
 
-// The pieces on either side of a gap, and a look at the target line, say whether it can be bridged.
-proof fn neighbors_decide(map: RangeMap, limit: Int, at: Int) {
-  require 1 <= at < map.pieces().size
+// Whether these are all of the map's pieces, in source order. The lemmas take that list from the
+// code, since an importer can't suppose that a proof's own call of `pieces` returns.
+spec fn are_pieces_of(map: RangeMap, all: [Piece]) -> Bool {
+  (every late in 0..all.size {
+    every early in 0..late { all[early].from.end <= all[late].from.start }
+  })
+    and (every piece in all { map.by_source.agrees_with(:mapped(piece)) })
+    and every position: Int {
+      (map.to_target(position) is not none) == is_covered(all, position)
+    }
+}
 
-  spec early = map.pieces()[at - 1]
-  spec late = map.pieces()[at]
+// The pieces on either side of a gap, and a look at the target line, say whether it can be bridged.
+proof fn neighbors_decide(map: RangeMap, limit: Int, all: [Piece], at: Int) {
+  require are_pieces_of(map, all), 1 <= at < all.size
+
+  spec early = all[at - 1]
+  spec late = all[at]
   claim if early.bridge_to(late) is some(bridge)
       and bridge.from.length() <= limit
       and not map.has_target_in(bridge.to) {
@@ -69,8 +81,9 @@ spec fn has_span(bridges: [Piece], a: Int, b: Int) -> Bool {
   any bridge in bridges { bridge.from.start == a and bridge.from.end == b }
 }
 
-proof fn has_every_bridge(map: RangeMap, limit: Int, bridges: [Piece]) {
-  require are_bridges(map, limit, bridges), has_bridges_for(map, limit, map.pieces(), bridges)
+proof fn has_every_bridge(map: RangeMap, limit: Int, all: [Piece], bridges: [Piece]) {
+  require are_pieces_of(map, all)
+  require are_bridges(map, limit, bridges), has_bridges_for(map, limit, all, bridges)
   claim every position: Int {
     every image: Int {
       any_maps(bridges, position, image) == is_bridged(map, limit, position, image)
@@ -82,22 +95,18 @@ proof fn has_every_bridge(map: RangeMap, limit: Int, bridges: [Piece]) {
       if can_bridge(map, limit, a, b) { has_span(bridges, a, b) }
     }
   } by {
-    lies_between_neighbors(map, limit, a, b)
+    lies_between_neighbors(map, limit, all, a, b)
   }
 }
 
-proof fn lies_between_neighbors(map: RangeMap, limit: Int, a: Int, b: Int) {
-  require can_bridge(map, limit, a, b)
-
-  spec all = map.pieces()
+proof fn lies_between_neighbors(map: RangeMap, limit: Int, all: [Piece], a: Int, b: Int) {
+  require are_pieces_of(map, all), can_bridge(map, limit, a, b)
   claim any at in 1..all.size { all[at - 1].from.end == a and all[at].from.start == b }
 
   early = all.find_where(piece => piece.from.has(a - 1)) else never
   late = all.find_where(piece => piece.from.has(b)) else never
-  prove not all[early].maps(a, all[early].exact_image(a))
-  prove not all[late].maps(b - 1, all[late].exact_image(b - 1))
-  next = all[early + 1]
-  prove map.maps(next.from.start, next.exact_image(next.from.start))
+  prove not is_covered(all, a) and not is_covered(all, b - 1)
+  prove is_covered(all, all[early + 1].from.start)
   prove late == early + 1
 }
 

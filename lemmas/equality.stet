@@ -4,6 +4,7 @@ part of index
 
 internal proof fn have_same_pieces(one: Index, another: Index) {
   require one.is_one_to_one(), another.is_one_to_one(), have_same_answers(one, another)
+  require one.pieces() returns _, another.pieces() returns _
   claim one.pieces() == another.pieces()
 
   prove every piece in one.pieces() { another.pieces().has(piece) } by {

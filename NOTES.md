@@ -33,6 +33,7 @@
 16. Bridging doesn't overflow, however far apart two pieces are, or take quadratic time.
 17. The package's claims never stop the release of a program that uses it rightly.
 18. Publishing reports no problem, and a program that trusts the result can assume its claims.
+19. README.md's way to edit the source line changes nothing if the edit is refused.
 
 ## Other rules
 - Inserting two empty ranges succeeds and maps nothing. An empty range translates to no parts.

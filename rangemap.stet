@@ -211,8 +211,8 @@ pub fn RangeMap.pieces(self) -> List<Piece> {
   @by_source.pieces()
 }
 
-// Returns the map from target to source. It takes constant time, unless the caller goes on using
-// this map, which then has to be copied.
+// Returns a separate map from target to source. It takes constant time, unless the caller goes on
+// using this map, which then has to be copied.
 pub fn RangeMap.inverse(take self) -> RangeMap {
   claim never panics
   claim terminates

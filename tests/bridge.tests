@@ -70,6 +70,15 @@ test "short clears are undone, except at the end, and a second call finds nothin
   expect_no_bridge(map, 3)
 }
 
+test "a replacement is bridged like any other gap" {
+  var map = flat()
+  map.apply_all([:cut(Range(40, 45)), :open(Range(40, 45))])
+  expect "{map}" == "[0..40 -> 0..40, 45..100 -> 45..100]"
+  expect_no_bridge(map, 4)
+  expect map.bridge_gaps(5) == 1
+  expect "{map}" == "[0..100 -> 0..100]"
+}
+
 // Returns a map of just the first and last positions of a range.
 fn ends_of(line: Range, is_reversed: Bool) -> RangeMap {
   first = Range(line.start, line.start + 1)

@@ -37,6 +37,12 @@ test "a move to either end of its stretch does nothing, and one into it is refus
   expect map == flat()
 }
 
+test "two neighbors that change places are reported as reversed" {
+  var map = single(Range(0, 10), Range(100, 110))
+  map.apply(:move(Range(103, 104), 105))
+  expect "{map}" == "[0..3 -> 100..103, 3..5 -> 103..105 reversed, 5..10 -> 105..110]"
+}
+
 test "a reverse turns pieces and gaps around, and undoes itself" {
   var map = mixed()
   map.apply(:reverse(Range(105, 125)))

@@ -1,12 +1,7 @@
 # Notes
 
 ## Open questions about the spec
-- **What should bridging do when a gap's targets are taken?** The ticket bridges every short gap
-  whose neighbors are in line, but another piece may lie between them on the target line. In
-  [0..10 -> 100..110, 12..20 -> 112..120, 50..51 -> 111..112], bridging 10..12 would map target 111
-  twice, against rule 1, and unmapping source 50 to make room would break rule 14. For now, that
-  whole gap stays open and isn't counted, and the other gaps are still bridged. Is that what you
-  want, or should the caller be told?
+None.
 
 ## Rules that must always hold
 1. No position on either side is mapped twice.
@@ -43,4 +38,5 @@
 - A stretch can be moved to the largest Int, which puts it at the very end of the line.
 - In a list's own map, a position that an open pushes off the end stays unmapped, even if a later
   cut would bring it back.
+- A list's own map usually reaches the end of the line, and then refuses even a small open.
 - Edits are equal when they're written alike, so two that have the same effect can be unequal.

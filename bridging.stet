@@ -44,6 +44,7 @@ fn RangeMap.bridges(self, limit: Int) -> List<Piece> {
   var bridges = List<Piece>()
   all = @pieces()
   for at, late in all {
+    // There's a bridge for just those gaps so far that can have one.
     invariant are_bridges(self, limit, bridges)
     invariant every bridge in bridges { at > 0 and bridge.from.end <= all[at - 1].from.start }
     invariant bridges.size == count_bridgeable(self, limit, all[..at])

@@ -58,12 +58,10 @@ proof fn neighbors_decide(map: RangeMap, limit: Int, all: [Piece], at: Int) {
   prove map.to_target(late.from.start) == late.exact_image(late.from.start)
   prove every source in early.from.end..late.from.start { map.to_target(source) is none }
   if early.from.length() > 1 {
-    prove map.maps(early.from.end - 2, early.exact_image(early.from.end - 2))
     prove map.to_source(early.exact_image(early.from.end - 2)) is not none
   }
 
   if late.from.length() > 1 {
-    prove map.maps(late.from.start + 1, late.exact_image(late.from.start + 1))
     prove map.to_source(late.exact_image(late.from.start + 1)) is not none
   }
 }
@@ -94,20 +92,7 @@ proof fn has_every_bridge(map: RangeMap, limit: Int, all: [Piece], bridges: [Pie
     every b: Int {
       if can_bridge(map, limit, a, b) { has_span(bridges, a, b) }
     }
-  } by {
-    lies_between_neighbors(map, limit, all, a, b)
   }
-}
-
-proof fn lies_between_neighbors(map: RangeMap, limit: Int, all: [Piece], a: Int, b: Int) {
-  require are_pieces_of(map, all), can_bridge(map, limit, a, b)
-  claim any at in 1..all.size { all[at - 1].from.end == a and all[at].from.start == b }
-
-  early = all.find_where(piece => piece.from.has(a - 1)) else never
-  late = all.find_where(piece => piece.from.has(b)) else never
-  prove not is_covered(all, a) and not is_covered(all, b - 1)
-  prove is_covered(all, all[early + 1].from.start)
-  prove late == early + 1
 }
 
 proof fn has_room_for_bridge(

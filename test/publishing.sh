@@ -1,5 +1,5 @@
 #!/bin/sh
-# Publishing reports no problem, and a program that trusts the result can rely on each call's claims.
+# Publishing reports no problem, and a program that trusts the result can rely on its claims.
 . test/helpers.sh
 
 # Publishing writes a file in the package's folder, so it's given a copy.

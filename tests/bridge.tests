@@ -1,4 +1,4 @@
-import rangemap { Range, RangeMap }
+import rangemap { Range, RangeMap, compose }
 import ./model { Length, Model, insert_into_both }
 import ./samples { Sketch, WidePair, apply_to_both, bottom, expect_same_pieces, flat, single, top }
 
@@ -29,6 +29,21 @@ test "a gap between reversed pieces is bridged in reverse" {
   expect map.bridge_gaps(3) == 1
   expect "{map}" == "[0..20 -> 100..120 reversed]"
   expect map.to_target(10) == 109
+}
+
+test "bridging an inverse leaves the original's gap, which a chain of the two still has" {
+  var map = RangeMap()
+  map.insert(Range(0, 4), Range(16, 20), :reversed)
+  map.insert(Range(6, 10), Range(10, 14), :reversed)
+  var inverse = map.inverse()
+  expect inverse.bridge_gaps(2) == 1
+  expect "{inverse}" == "[10..20 -> 0..10 reversed]"
+  expect "{map}" == "[0..4 -> 16..20 reversed, 6..10 -> 10..14 reversed]"
+  expect "{compose([map, inverse])}" == "[0..4 -> 0..4, 6..10 -> 6..10]"
+
+  blocked = compose([map, RangeMap(), inverse])
+  expect "{blocked}" == "[]"
+  expect "{blocked.range_to_target(Range(0, 10))}" == "[0..10 unmapped]"
 }
 
 test "an empty map has nothing to bridge" { expect_no_bridge(RangeMap(), 100) }
@@ -108,6 +123,15 @@ test "a gap stays open if one of its targets is taken, and the others are still 
   expect map.bridge_gaps(100) == 1
   expect "{map}" == "[0..10 -> 100..110, 12..30 -> 112..130, 50..51 -> {taken}..{taken + 1}]"
   expect map.to_source(taken) == 50
+}
+
+test "a gap is bridged once its taken target has been cleared" {
+  var map = broken()
+  map.insert(Range(50, 51), Range(111, 112))
+  expect map.bridge_gaps(2) == 0
+  map.apply(:clear(Range(111, 112)))
+  expect map.bridge_gaps(2) == 1
+  expect "{map}" == "[0..20 -> 100..120]"
 }
 
 test "a single position that's in line both ways is only bridged across its shorter gap" {

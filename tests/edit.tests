@@ -37,10 +37,39 @@ test "a move to either end of its stretch does nothing, and one into it is refus
   expect map == flat()
 }
 
+test "a stretch can be moved to the very end, which leaves no room for an open" {
+  var map = single(Range(0, 10), Range(0, 10))
+  map.apply(:move(Range(2, 5), top))
+  moved = "[0..2 -> 0..2, 2..5 -> {top - 3}..{top}, 5..10 -> 2..7]"
+  expect "{map}" == moved
+  expect map.apply(:open(Range(0, 1))) fails :off_the_end
+  expect "{map}" == moved
+}
+
+test "two unequal moves can give equal maps" {
+  up: Edit = :move(Range(0, 3), 8)
+  down: Edit = :move(Range(3, 8), 0)
+  var moved_up = single(Range(0, 10), Range(0, 10)), moved_down = copy moved_up
+  moved_up.apply(up)
+  moved_down.apply(down)
+  expect "{moved_up}" == "[0..3 -> 5..8, 3..8 -> 0..5, 8..10 -> 8..10]"
+  expect moved_up == moved_down and up != down
+}
+
 test "two neighbors that change places are reported as reversed" {
   var map = single(Range(0, 10), Range(100, 110))
   map.apply(:move(Range(103, 104), 105))
   expect "{map}" == "[0..3 -> 100..103, 3..5 -> 103..105 reversed, 5..10 -> 105..110]"
+}
+
+test "reversing one position does nothing, and a move undoes reversing two" {
+  var map = single(Range(0, 10), Range(100, 110))
+  map.apply(:reverse(Range(103, 104)))
+  expect "{map}" == "[0..10 -> 100..110]"
+  map.apply(:reverse(Range(103, 105)))
+  expect "{map}" == "[0..3 -> 100..103, 3..5 -> 103..105 reversed, 5..10 -> 105..110]"
+  map.apply(:move(Range(103, 104), 105))
+  expect "{map}" == "[0..10 -> 100..110]"
 }
 
 test "a reverse turns pieces and gaps around, and undoes itself" {

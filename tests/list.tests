@@ -41,6 +41,15 @@ test "a list's own map leaves out what's pushed off the end, even if a cut would
   expect RangeMap.of_edits([open(bottom, top)]) == RangeMap()
 }
 
+test "a list's own map refuses an open that the list itself could have" {
+  reversal: Edit = :reverse(Range(0, 10))
+  var map = RangeMap.of_edits([reversal])
+  expect map.apply(open(20, 25)) fails :off_the_end
+  expect "{map.range_to_target(Range(5, 30))}" == "[5..10 -> 0..5 reversed, 10..30 -> 10..30]"
+  expect "{RangeMap.of_edits([reversal, open(20, 25)]).range_to_target(Range(5, 30))}"
+    == "[5..10 -> 0..5 reversed, 10..20 -> 10..20, 20..30 -> 25..35]"
+}
+
 test "a list is refused if it goes off the end on the way, though its result would fit" {
   var map = near_the_end()
   changes = [open(0, 3), open(0, 3), cut(0, 6)]

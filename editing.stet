@@ -105,12 +105,6 @@ fn RangeMap.first_overrun(self, batch: Batch) -> Int? {
   overrun.place
 }
 
-fn RangeMap.has_target_in(self, range: Range) -> Bool {
-  claim result == any target: Int { range.has(target) and @to_source(target) is not none }
-
-  @by_target.first_taken(range) is not none
-}
-
 fn map_of_edit(change: Edit) -> RangeMap {
   require not change.is_move_into_itself()
   claim every position: Int { result.to_target(position) == change.carry(position) }

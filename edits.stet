@@ -1,6 +1,6 @@
 // The edits that can be made to a line, and where each takes its positions.
 
-import ./piece { Direction, Piece }
+import ./piece { Direction, Piece, any_maps }
 import ./range { Range, whole_line }
 
 // - `clear` unmaps its range, and shifts nothing.
@@ -147,10 +147,6 @@ pub spec fn is_pushed_off_at(changes: [Edit], place: Int, position: Int) -> Bool
 }
 
 spec fn is_on_line(position: Int) -> Bool { Int.min_value() <= position < Int.max_value() }
-
-internal spec fn any_maps(pieces: [Piece], position: Int, image: Int) -> Bool {
-  any piece in pieces { piece.maps(position, image) }
-}
 
 internal spec fn do_not_overlap(pieces: [Piece]) -> Bool {
   every late in 0..pieces.size {

@@ -1,6 +1,6 @@
 // One direction of a map: pieces that don't overlap, in order of the positions that they come from.
 
-part lemmas/equality, lemmas/fewest
+part lemmas/edges, lemmas/equality, lemmas/fewest
 
 import sorted { SortedMap }
 import ./part { Part, boundary, tiles, total_length }
@@ -201,7 +201,7 @@ fn Index.store(edit self, piece: Piece) {
 fn too_many_pieces() -> never { panic("a map can't hold more than 2^48 pieces") }
 
 fn Index.discard(edit self, piece: Piece) {
-  proved require any entry in @by_end.entries() { entry.value == piece }
+  proved require @holds(piece)
   claim sorted.lost_only(@by_end.entries(), (old @by_end).entries(), piece.from.end)
   claim every position: Int {
     every image: Int {
@@ -214,9 +214,7 @@ fn Index.discard(edit self, piece: Piece) {
 
 // Returns the piece that holds the position, or else the next one.
 fn Index.piece_at_or_after(self, position: Int) -> Piece? {
-  claim if result is some(piece) {
-    position < piece.from.end and any entry in @by_end.entries() { entry.value == piece }
-  }
+  claim if result is some(piece) { position < piece.from.end and @holds(piece) }
 
   claim every entry in @by_end.entries() {
     if position < entry.key { result is some(piece) and piece.from.end <= entry.key }
@@ -242,6 +240,22 @@ internal proof fn is_free_if_unmapped(index: Index, range: Range) {
 internal spec fn Index.maps(self, position: Int, image: Int) -> Bool {
   opaque
   any entry in @by_end.entries() { entry.value.maps(position, image) }
+}
+
+// Whether this is one of the index's own pieces, and not just a stretch of one.
+spec fn Index.holds(self, piece: Piece) -> Bool {
+  any entry in @by_end.entries() { entry.value == piece }
+}
+
+// Whether no two positions have the same image.
+spec fn Index.is_one_to_one(self) -> Bool {
+  every one: Int {
+    every another: Int {
+      every image: Int {
+        if @maps(one, image) and @maps(another, image) { one == another }
+      }
+    }
+  }
 }
 
 internal spec fn Index.agrees_with(self, part: Part) -> Bool {

@@ -174,3 +174,13 @@ pub spec fn Piece.continues(self, previous: Piece) -> Bool {
     and (step == 1 or step == -1)
     and (previous.to.end <= @to.start or @to.end <= previous.to.start)
 }
+
+// Whether one of the pieces takes the position to the image.
+internal spec fn any_maps(pieces: [Piece], position: Int, image: Int) -> Bool {
+  any piece in pieces { piece.maps(position, image) }
+}
+
+// Whether one of the pieces maps the position at all.
+internal spec fn is_covered(pieces: [Piece], position: Int) -> Bool {
+  any piece in pieces { piece.from.start <= position < piece.from.end }
+}

@@ -63,3 +63,8 @@ internal fn Range.below(self) -> Range { Range(whole_line.start, @start) }
 
 // Returns all of the line that comes after this range.
 internal fn Range.above(self) -> Range { Range(@end, whole_line.end) }
+
+// Whether one of the ranges ends by the time that the other starts. This is only for claims.
+internal spec fn are_disjoint(one: Range, another: Range) -> Bool {
+  one.end <= another.start or another.end <= one.start
+}

@@ -9,15 +9,15 @@ part batch, bridging, composing, editing
 
 // The lemmas mustn't be in proofs/. A program that trusts the package isn't given that folder, and
 // would lose the claims that cite it.
-part lemmas/batches, lemmas/bridges, lemmas/composition, lemmas/lifting
+part lemmas/batches, lemmas/bridges, lemmas/composition, lemmas/lifting, lemmas/stretches
 
-import ./edits { any_maps, carry_all, is_pushed_off_at }
+import ./edits { carry_all, is_pushed_off_at }
 import ./index {
   Index, is_free_if_unmapped, has_fewest_parts, have_same_pieces, mirror_is_one_to_one,
 }
 import ./part as parts { boundary, tiles, total_length }
-import ./piece
-import ./range { whole_line }
+import ./piece { any_maps, is_covered }
+import ./range { are_disjoint, whole_line }
 
 // The calls that add pieces allow this one panic, which `Index.add` only reaches if a map is full.
 claim never uses index.too_many_pieces except [Index.add]
@@ -157,6 +157,13 @@ pub fn RangeMap.to_source(self, position: Int) -> Int? {
   claim terminates
 
   @by_target.translate(position)
+}
+
+// Whether any position of a target range is mapped.
+fn RangeMap.has_target_in(self, range: Range) -> Bool {
+  claim result == any target: Int { range.has(target) and @to_source(target) is not none }
+
+  @by_target.first_taken(range) is not none
 }
 
 // Splits a source range into mapped pieces and gaps, in source order.

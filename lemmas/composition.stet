@@ -11,22 +11,6 @@ spec fn leads_to(map: RangeMap, next: RangeMap, position: Int, image: Int) -> Bo
   any middle: Int { map.maps(position, middle) and next.maps(middle, image) }
 }
 
-spec fn is_covered(pieces: [Piece], position: Int) -> Bool {
-  any first in pieces { first.from.start <= position < first.from.end }
-}
-
-// Whether each of the pieces says what the map does, and no two of them overlap.
-spec fn are_stretches_of(map: RangeMap, pieces: [Piece]) -> Bool {
-  (every first in pieces { map.by_source.agrees_with(:mapped(first)) })
-    and every late in 0..pieces.size {
-      every early in 0..late { are_disjoint(pieces[early].from, pieces[late].from) }
-    }
-}
-
-spec fn are_disjoint(one: Range, another: Range) -> Bool {
-  one.end <= another.start or another.end <= one.start
-}
-
 // Whether composed has the answers for all but the pieces that are left, and no others.
 spec fn has_composed(composed: RangeMap, map: RangeMap, next: RangeMap, left: [Piece]) -> Bool {
   every position: Int {

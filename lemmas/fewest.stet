@@ -47,52 +47,3 @@ proof fn answers_agree(index: Index, part: Part) {
 
   if part is :gap(gap) { prove index.first_taken(gap) is none }
 }
-
-proof fn crosses_no_edge(index: Index, part: Part, edge: Int) {
-  require index.is_one_to_one(), index.agrees_with(part), index.has_edge(edge)
-  claim not (part.from().start < edge < part.from().end)
-
-  if part is :mapped(piece) and piece.from.start < edge < piece.from.end {
-    early = piece_that_maps(index, edge - 1, piece.exact_image(edge - 1))
-    late = piece_that_maps(index, edge, piece.exact_image(edge))
-
-    // The two meet at the edge with neighboring images, so they'd have been joined.
-    prove early.from.end == edge and late.from.start == edge
-    prove is_apart(early, late)
-    share_no_image(index, early, late)
-  }
-}
-
-proof fn share_no_image(index: Index, early: Piece, late: Piece) {
-  require index.is_one_to_one(), index.holds(early), index.holds(late)
-  require early.from.end <= late.from.start
-  claim early.to.end <= late.to.start or late.to.end <= early.to.start
-
-  shared = max(early.to.start, late.to.start)
-  if early.to.has(shared) and late.to.has(shared) {
-    prove index.maps(early.inverse().exact_image(shared), shared)
-    prove index.maps(late.inverse().exact_image(shared), shared)
-  }
-}
-
-spec fn piece_that_maps(index: Index, position: Int, image: Int) -> Piece {
-  require index.maps(position, image)
-  claim index.holds(result) and result.maps(position, image)
-
-  entry = index.by_end.entries().first_where(entry => entry.value.maps(position, image)) else never
-  entry.value
-}
-
-spec fn Index.holds(self, piece: Piece) -> Bool {
-  any entry in @by_end.entries() { entry.value == piece }
-}
-
-spec fn Index.is_one_to_one(self) -> Bool {
-  every one: Int {
-    every another: Int {
-      every image: Int {
-        if @maps(one, image) and @maps(another, image) { one == another }
-      }
-    }
-  }
-}

@@ -29,21 +29,6 @@ spec fn is_still_below(map: RangeMap, next: RangeMap, reached: Int) -> Bool {
   }
 }
 
-// No pair has just one of its ends in a stretch of the map.
-proof fn stretch_is_closed(map: RangeMap, stretch: Piece, position: Int, image: Int) {
-  require map.by_source.agrees_with(:mapped(stretch)), map.maps(position, image)
-  claim (stretch.from.start <= position < stretch.from.end)
-    == (stretch.to.start <= image < stretch.to.end)
-
-  if stretch.from.start <= position < stretch.from.end { prove map.to_target(position) == image }
-
-  if stretch.to.start <= image < stretch.to.end {
-    source = stretch.inverse().exact_image(image)
-    prove map.maps(source, image)
-    prove map.to_source(image) == source
-  }
-}
-
 proof fn one_more_is_lifted(
   map: RangeMap,
   before: RangeMap,

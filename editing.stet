@@ -1,4 +1,4 @@
-// Editing a map's target line.
+// Applying the edits of edit_kinds.stet to a map's target line.
 
 part of rangemap
 

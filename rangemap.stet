@@ -11,7 +11,7 @@ part batch, bridging, composing, editing
 // would lose the claims that cite it.
 part lemmas/batches, lemmas/bridges, lemmas/composition, lemmas/lifting, lemmas/stretches
 
-import ./edits { carry_all, is_pushed_off_at }
+import ./edit_kinds { carry_all, is_pushed_off_at }
 import ./index {
   Index, is_free_if_unmapped, has_fewest_parts, have_same_pieces, mirror_is_one_to_one,
 }
@@ -26,9 +26,9 @@ pub type Range = range.Range
 pub type Direction = piece.Direction
 pub type Piece = piece.Piece
 pub type Part = parts.Part
-pub type Edit = edits.Edit
-pub type EditError = edits.EditError
-pub type EditListError = edits.EditListError
+pub type Edit = edit_kinds.Edit
+pub type EditError = edit_kinds.EditError
+pub type EditListError = edit_kinds.EditListError
 
 // Both indexes hold every piece, each from its own side, so the two directions are equally fast.
 pub type RangeMap { by_source: Index, by_target: Index }

@@ -1,4 +1,5 @@
-// The edits that can be made to a line, and where each takes its positions.
+// The kinds of edit that can be made to a line, and where each takes its positions. Applying them
+// to a map is in editing.stet.
 
 import ./piece { Direction, Piece, any_maps }
 import ./range { Range, whole_line }

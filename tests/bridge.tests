@@ -1,6 +1,7 @@
 import rangemap { Range, RangeMap, compose }
-import ./model { Length, Model, insert_into_both }
-import ./samples { Sketch, WidePair, apply_to_both, bottom, expect_same_pieces, flat, single, top }
+import ./lockstep { Step, bridge_both, insert_into_both, run_on_both }
+import ./model { Model }
+import ./samples { bottom, flat, single, top }
 
 fn broken() -> RangeMap {
   var map = single(Range(0, 10), Range(100, 110))
@@ -149,12 +150,6 @@ test "a single position that's in line both ways is only bridged across its shor
   expect "{late}" == "[0..1 -> 0..1, 3..6 -> 1..4 reversed]"
 }
 
-fn bridge_both(edit map: RangeMap, edit model: Model, limit: Int) {
-  expect map.bridge_gaps(limit) == model.bridge_gaps(limit)
-  expect_same_pieces(map, model)
-  expect_no_bridge(map, limit)
-}
-
 const width = 6
 
 // Tries each way of mapping the sources from the given one on, or of leaving them out.
@@ -179,23 +174,8 @@ test "every map of six positions is bridged as the model is" {
   bridge_every_map(RangeMap(), Model {}, 0, each(0..width - 1))
 }
 
-// A nick clears one target of a pair, so that there's often a gap to bridge.
-type Step = insert(WidePair) | nick(WidePair) | apply(Sketch) | bridge(Length)
-
 test "bridging among edits and inserts anywhere on the line agrees with the model" (
   steps: List<Step>,
 ) {
-  var map = RangeMap(), model = Model {}
-  for step in steps {
-    match step {
-      :insert(pair) => pair.insert_into(edit map, edit model)
-      :nick(pair) => {
-        pair.insert_into(edit map, edit model)
-        second = min(pair.target.position(), top - 3) + 1
-        apply_to_both(edit map, edit model, :clear(Range(second, second + 1)))
-      }
-      :apply(sketch) => apply_to_both(edit map, edit model, sketch.to_edit())
-      :bridge(limit) => bridge_both(edit map, edit model, limit)
-    }
-  }
+  run_on_both(steps)
 }

@@ -1,12 +1,7 @@
 import random
 import rangemap { Direction, Range, RangeMap, compose }
-import ./model { Pair, build, expect_same }
-
-fn single(source: Range, target: Range, direction: Direction) -> RangeMap {
-  var map = RangeMap()
-  map.insert(source, target, direction)
-  map
-}
+import ./lockstep { build_both, expect_same_answers }
+import ./samples { Pair, single }
 
 // Cuts 0..length into blocks, moves them around, and reverses about half.
 fn shuffled(edit rng: random.Rng, length: Size, block_length: Size) -> RangeMap {
@@ -77,18 +72,18 @@ test "maps of the whole line compose" {
 }
 
 test "two maps compose as their models do" (first: List<Pair>, second: List<Pair>) {
-  (first_map, first_model) = build(first)
-  (second_map, second_model) = build(second)
-  expect_same(first_map.then(second_map), first_model.then(second_model))
+  (first_map, first_model) = build_both(first)
+  (second_map, second_model) = build_both(second)
+  expect_same_answers(first_map.then(second_map), first_model.then(second_model))
 }
 
 test "a chain composes as its models do" (first: List<Pair>, rest: List<List<Pair>>) {
-  (first_map, first_model) = build(first)
+  (first_map, first_model) = build_both(first)
   var chain: List<RangeMap> = [first_map], expected = first_model
   for pairs in rest {
-    (map, model) = build(pairs)
+    (map, model) = build_both(pairs)
     chain.push(map)
     expected = expected.then(model)
-    expect_same(compose(chain), expected)
+    expect_same_answers(compose(chain), expected)
   }
 }

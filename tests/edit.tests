@@ -1,6 +1,6 @@
 import rangemap { Edit, EditError, Range, RangeMap }
-import ./model { Model, Pair, build }
-import ./samples { Sketch, WidePair, apply_to_both, bottom, flat, mixed, near_the_end, single, top }
+import ./lockstep { Step, apply_to_both, build_both, run_on_both }
+import ./samples { Pair, bottom, flat, mixed, near_the_end, single, top }
 
 test "a cut is undone by opening the range and inserting it again" {
   var map = flat()
@@ -111,7 +111,7 @@ test "the source line is edited by way of the inverse" {
 }
 
 test "every short edit of a crowded map agrees with the model" (pairs: List<Pair>) {
-  (map, model) = build(pairs)
+  (map, model) = build_both(pairs)
   for start in -3..=3 {
     for end in start..=4 {
       range = Range(start, end)
@@ -125,14 +125,8 @@ test "every short edit of a crowded map agrees with the model" (pairs: List<Pair
   }
 }
 
-type Step = insert(WidePair) | apply(Sketch)
+type EditingStep = Step where it is (:insert(_) | :apply(_))
 
-test "edits and inserts anywhere on the line agree with the model" (steps: List<Step>) {
-  var map = RangeMap(), model = Model {}
-  for step in steps {
-    match step {
-      :insert(pair) => pair.insert_into(edit map, edit model)
-      :apply(sketch) => apply_to_both(edit map, edit model, sketch.to_edit())
-    }
-  }
+test "edits and inserts anywhere on the line agree with the model" (steps: List<EditingStep>) {
+  run_on_both(steps)
 }

@@ -162,7 +162,7 @@ test "a long list of any kind of edit, in any order, is applied and made into a 
   for source in 0..125_000 by 12_347 {
     var target: Int? = source
     for change in changes {
-      target = model.edited(change, target else break).map(wide => Int(wide))
+      target = model.position_after(change, target else break).map(wide => Int(wide))
     }
 
     expect map.to_target(source) == target

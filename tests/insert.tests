@@ -1,5 +1,6 @@
 import rangemap { Direction, InsertError, Range, RangeMap }
-import ./model { Pair, build, expect_same, insert_into_both }
+import ./lockstep { build_both, expect_same_answers, insert_into_both }
+import ./samples { Pair }
 
 fn two_pieces() -> RangeMap {
   var map = RangeMap()
@@ -81,13 +82,13 @@ test "a stretch can move from one end of the line to the other" {
 }
 
 test "inserts, pieces and positions agree with the model" (pairs: List<Pair>) {
-  (map, model) = build(pairs)
-  expect_same(map, model)
+  (map, model) = build_both(pairs)
+  expect_same_answers(map, model)
 }
 
 test "any two ranges are inserted or refused as the model says" {
   // Each side has pieces that touch, a gap between pieces, and room at both ends.
-  (crowded_map, crowded_model) = build([
+  (crowded_map, crowded_model) = build_both([
     Pair { source: -2, target: 0, length: 2, direction: :forward },
     Pair { source: 0, target: -2, length: 1, direction: :forward },
     Pair { source: 2, target: 2, length: 2, direction: :reversed },
@@ -103,7 +104,7 @@ test "any two ranges are inserted or refused as the model says" {
     for target in ranges {
       var map = copy crowded_map, model = copy crowded_model
       insert_into_both(edit map, edit model, source, target, direction)
-      expect_same(map, model)
+      expect_same_answers(map, model)
     }
   }
 }

@@ -1,5 +1,6 @@
 import rangemap { Direction, Range, RangeMap }
-import ./model { Pair, build, expect_same }
+import ./lockstep { build_both, expect_same_answers }
+import ./samples { Pair }
 
 test "the inverse swaps the two sides, and is a map of its own" {
   var map = RangeMap()
@@ -12,14 +13,14 @@ test "the inverse swaps the two sides, and is a map of its own" {
 }
 
 test "the inverse agrees with the model, and inverts back" (pairs: List<Pair>) {
-  (map, model) = build(pairs)
-  expect_same(map.inverse(), model.inverse())
+  (map, model) = build_both(pairs)
+  expect_same_answers(map.inverse(), model.inverse())
   expect map.inverse().inverse() == map
 }
 
 test "maps are equal when they give the same answers" (left: List<Pair>, right: List<Pair>) {
-  (left_map, left_model) = build(left)
-  (right_map, right_model) = build(right)
+  (left_map, left_model) = build_both(left)
+  (right_map, right_model) = build_both(right)
   expect (left_map == right_map) == (left_model.links.sorted() == right_model.links.sorted())
 }
 
@@ -34,14 +35,14 @@ test "maps that differ only in one piece's source, target, length or direction a
     Pair { ..pair, direction: :reversed },
   )
 
-  (left, _) = build([shared, pair])
-  (right, _) = build([shared, changed])
+  (left, _) = build_both([shared, pair])
+  (right, _) = build_both([shared, changed])
   expect left != right and right != left
 }
 
 test "maps are equal whichever direction a single position was given" {
-  (forward, _) = build([Pair { source: 0, target: 3, length: 1, direction: :forward }])
-  (reversed, _) = build([Pair { source: 0, target: 3, length: 1, direction: :reversed }])
+  (forward, _) = build_both([Pair { source: 0, target: 3, length: 1, direction: :forward }])
+  (reversed, _) = build_both([Pair { source: 0, target: 3, length: 1, direction: :reversed }])
   expect forward == reversed
 }
 

@@ -1,5 +1,6 @@
 import rangemap { Direction, Range, RangeMap }
-import ./model { Pair, build, expect_same }
+import ./lockstep { build_both, expect_same_answers }
+import ./samples { Pair }
 
 // Each pair is a source's start, a target's start, a length and a direction.
 fn pieces_after(pairs: [(Int, Int, Int, Direction)]) -> Text {
@@ -54,13 +55,13 @@ test "every way to put a pair between two others agrees with the model" {
   for left in pairs {
     for middle in pairs.filter(pair => pair.target == 0) {
       for right in pairs {
-        (map, model) = build([
+        (map, model) = build_both([
           Pair { ..left, source: -left.length },
           Pair { ..right, source: middle.length },
           middle,
         ])
 
-        expect_same(map, model)
+        expect_same_answers(map, model)
       }
     }
   }

@@ -1,9 +1,8 @@
 import random
 import rangemap { Edit, EditListError, Range, RangeMap, compose }
-import ./model { Model, edited }
-import ./samples {
-  Sketch, Spot, WidePair, bottom, expect_same_pieces, flat, near_the_end, single, top,
-}
+import ./lockstep { expect_same_pieces, insert_wide_into_both }
+import ./model { Model, position_after }
+import ./samples { Sketch, Spot, WidePair, bottom, flat, near_the_end, single, top }
 
 fn cut(start: Int, end: Int) -> Edit { :cut(Range(start, end)) }
 
@@ -97,7 +96,7 @@ fn expect_as_one_by_one(original: RangeMap, model: Model, changes: [Edit]) {
 
 test "a list does what its edits do one by one" (pairs: List<WidePair>, sketches: List<Sketch>) {
   var map = RangeMap(), model = Model {}
-  for pair in pairs { pair.insert_into(edit map, edit model) }
+  for pair in pairs { insert_wide_into_both(edit map, edit model, pair) }
   expect_as_one_by_one(map, model, sketches.map(sketch => sketch.to_edit()))
 }
 
@@ -129,7 +128,7 @@ fn after_all(changes: [Edit], start: Int) -> Int? {
 
   var position = start
   for change in changes {
-    image = try edited(change, position)
+    image = try position_after(change, position)
     if image >= top { return none }
     position = Int(image)
   }

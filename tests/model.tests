@@ -1,16 +1,8 @@
-// A slow, plain model of a map, which lists every pair of positions. It calls nothing of the
-// package's, so that the two can't share a mistake.
+// A slow, plain model of a map, which lists every pair of positions. It uses the package's types,
+// but calls none of its functions, so that the two can't share a mistake. The helpers that call
+// both are in lockstep.tests.
 
-import rangemap { Direction, Edit, EditError, InsertError, Part, Piece, Range, RangeMap }
-
-// The lines are short, so that generated pairs often touch or overlap.
-pub type Start = Int where -6 <= it <= 6
-pub type Length = Int where 0 <= it <= 4
-pub data Pair { source: Start, target: Start, length: Length, direction: Direction }
-
-// These are just outside what a Pair can reach.
-pub const lowest = -7
-pub const highest = 11
+import rangemap { Direction, Edit, EditError, InsertError, Part, Piece, Range }
 
 pub data Model { links: List<(Int, Int)> = [] }
 
@@ -61,7 +53,7 @@ pub fn Model.apply(edit self, change: Edit) -> EditError? {
 
   var links = List<(Int, Int)>()
   for (source, target) in @links {
-    image = edited(change, target) else continue
+    image = position_after(change, target) else continue
     if image >= Int.max_value() { return :off_the_end }
     links.push((source, Int(image)))
   }
@@ -71,7 +63,7 @@ pub fn Model.apply(edit self, change: Edit) -> EditError? {
 }
 
 // Returns where an edit takes a position, on a line that has no end.
-pub fn edited(change: Edit, position: Int) -> i128? {
+pub fn position_after(change: Edit, position: Int) -> i128? {
   x = i128(position)
   (:clear(range) | :cut(range) | :open(range) | :move(range, _) | :reverse(range)) = change
   a = i128(range.start)
@@ -165,39 +157,5 @@ fn piece_between(first: (Int, Int), last: (Int, Int)) -> Piece {
     from: Range { start: first.0, end: last.0 + 1 },
     to: Range { start: min(first.1, last.1), end: max(first.1, last.1) + 1 },
     direction: if last.1 < first.1 { :reversed } else { :forward },
-  }
-}
-
-// Inserts into both a map and its model. If either refuses, the other has to give the same reason.
-pub fn insert_into_both(
-  edit map: RangeMap,
-  edit model: Model,
-  source: Range,
-  target: Range,
-  direction: Direction,
-) {
-  var refusal: InsertError? = none
-  map.insert(source, target, direction) catch e { refusal = e }
-  expect refusal == model.insert(source, target, direction)
-}
-
-pub fn build(pairs: [Pair]) -> (RangeMap, Model) {
-  var map = RangeMap(), model = Model {}
-  for pair in pairs {
-    source = Range(pair.source, pair.source + pair.length)
-    target = Range(pair.target, pair.target + pair.length)
-    insert_into_both(edit map, edit model, source, target, pair.direction)
-  }
-
-  (map, model)
-}
-
-pub fn expect_same(map: RangeMap, model: Model) {
-  everything = Range(lowest, highest)
-  expect map.pieces() == model.pieces()
-  expect map.range_to_source(everything) == model.inverse().range_to_target(lowest, highest)
-  for position in lowest..=highest {
-    expect map.to_target(position) == model.to_target(position)
-    expect map.to_source(position) == model.to_source(position)
   }
 }

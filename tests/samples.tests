@@ -1,14 +1,15 @@
-// The maps and edits that the tests of editing share.
+// The inputs that the tests share: a few fixed maps, and types from which inserts and edits are
+// generated.
 
-import rangemap { Direction, Edit, EditError, Range, RangeMap }
-import ./model { Length, Model, insert_into_both }
+import rangemap { Direction, Edit, Range, RangeMap }
 
 pub const top = Int.max_value()
 pub const bottom = Int.min_value()
 
-pub fn single(source: Range, target: Range) -> RangeMap {
+// Returns a map of one piece.
+pub fn single(source: Range, target: Range, direction: Direction = :forward) -> RangeMap {
   var map = RangeMap()
-  map.insert(source, target)
+  map.insert(source, target, direction)
   map
 }
 
@@ -22,8 +23,17 @@ pub fn mixed() -> RangeMap {
 
 pub fn near_the_end() -> RangeMap { single(Range(0, 10), Range(top - 15, top - 5)) }
 
-// A generated position is close to zero or to an end of the line. So edits often split a piece,
-// push one off the end, or are wider than an Int can count.
+// The lines are short, so that generated pairs often touch or overlap.
+pub type Start = Int where -6 <= it <= 6
+pub type Length = Int where 0 <= it <= 4
+pub data Pair { source: Start, target: Start, length: Length, direction: Direction }
+
+// These are just outside what a Pair can reach.
+pub const lowest = -7
+pub const highest = 11
+
+// A Spot is close to zero or to an end of the line. So generated edits often split a piece, push
+// one off the end, or are wider than an Int can count.
 type Zone = low | middle | high
 type Offset = Int where 0 <= it <= 8
 pub data Spot { zone: Zone, offset: Offset }
@@ -36,7 +46,7 @@ pub fn Spot.position(self) -> Int {
   }
 }
 
-fn Spot.stretch(self, length: Length) -> Range {
+pub fn Spot.stretch(self, length: Length) -> Range {
   start = min(@position(), top - length)
   Range(start, start + length)
 }
@@ -62,20 +72,3 @@ pub fn Sketch.to_edit(self) -> Edit {
 }
 
 pub data WidePair { source: Spot, target: Spot, length: Length, direction: Direction }
-
-pub fn WidePair.insert_into(self, edit map: RangeMap, edit model: Model) {
-  source = @source.stretch(@length)
-  insert_into_both(edit map, edit model, source, @target.stretch(@length), @direction)
-}
-
-pub fn expect_same_pieces(map: RangeMap, model: Model) {
-  expect map.pieces() == model.pieces()
-  expect map.inverse().pieces() == model.inverse().pieces()
-}
-
-pub fn apply_to_both(edit map: RangeMap, edit model: Model, change: Edit) {
-  var refusal: EditError? = none
-  map.apply(change) catch e { refusal = e }
-  expect refusal == model.apply(change)
-  expect_same_pieces(map, model)
-}

@@ -1,5 +1,6 @@
 import rangemap { Range, RangeMap }
-import ./model { Pair, build, highest, lowest }
+import ./lockstep { build_both }
+import ./samples { Pair, highest, lowest }
 
 fn recording() -> RangeMap {
   var map = RangeMap()
@@ -28,7 +29,7 @@ test "the parts of the whole line add up to its length" {
 }
 
 test "every range agrees with the model, in both directions" (pairs: List<Pair>) {
-  (map, model) = build(pairs)
+  (map, model) = build_both(pairs)
   inverse = model.inverse()
   for start in lowest..=highest {
     for end in start..=highest {
@@ -39,7 +40,7 @@ test "every range agrees with the model, in both directions" (pairs: List<Pair>)
 }
 
 test "each piece of a translated range translates back to itself" (pairs: List<Pair>) {
-  (map, _) = build(pairs)
+  (map, _) = build_both(pairs)
   for part in map.range_to_target(Range(-3, 5)) {
     :mapped(piece) = part else continue
     expect map.range_to_source(piece.to) == [:mapped(piece.inverse())]

@@ -2,10 +2,12 @@
 // past a test's limit. So don't shrink them, or raise their limit, to get such a call through.
 
 import random
-import rangemap { EditListError, Range, RangeMap, compose }
-import ./model
+import rangemap { Edit, EditListError, Range, RangeMap, compose }
+import ./model { position_after }
+import ./samples { top }
 
-type Edit = cut | pad | flip | rotate
+// The kinds of edit that move positions, which a clear doesn't.
+type Rearrangement = cut | open | move | reverse
 type Order = ascending | descending | scattered
 
 const length = 1_000_000_000
@@ -23,18 +25,18 @@ fn places(count: Size, order: Order) -> List<Int> {
 }
 
 // Returns the map of one edit of 0..length, which has two or three pieces.
-fn edited(kind: Edit, at: Int) -> RangeMap {
+fn map_at(kind: Rearrangement, at: Int) -> RangeMap {
   var map = RangeMap()
   head = Range(0, at)
-  map.insert(head, if kind is :rotate { Range(length - at, length) } else { head })
+  map.insert(head, if kind is :move { Range(length - at, length) } else { head })
   match kind {
     :cut => map.insert(Range(at + 3, length), Range(at, length - 3))
-    :pad => map.insert(Range(at, length - 3), Range(at + 3, length))
-    :flip => {
+    :open => map.insert(Range(at, length - 3), Range(at + 3, length))
+    :reverse => {
       map.insert(Range(at, at + 3), Range(at, at + 3), :reversed)
       map.insert(Range(at + 3, length), Range(at + 3, length))
     }
-    :rotate => map.insert(Range(at, length), Range(0, length - at))
+    :move => map.insert(Range(at, length), Range(0, length - at))
   }
 
   map
@@ -60,8 +62,8 @@ test "a recording's 20,000 cuts compose into one map" {
 }
 
 test "a long chain of any kind of edit, in any order, answers as its maps do in turn" {
-  kind = each(Edit.all)
-  chain = places(20_000, each(Order.all)).map(at => edited(kind, at))
+  kind = each(Rearrangement.all)
+  chain = places(20_000, each(Order.all)).map(at => map_at(kind, at))
   composed = compose(chain)
   for source in 0..250_000 by 12_347 {
     var target: Int? = source
@@ -124,7 +126,7 @@ test "a list of 100,000 cuts is applied in one call" {
   map.insert(Range(0, 1_000_000), Range(0, 1_000_000))
   map.apply_all(List.filled_by(100_000, at => {
     k = 99_999 - at
-    rangemap.Edit.cut(Range(10 * k, 10 * k + 5))
+    Edit.cut(Range(10 * k, 10 * k + 5))
   }))
 
   pieces = map.pieces()
@@ -135,24 +137,18 @@ test "a list of 100,000 cuts is applied in one call" {
   }
 }
 
-// Each is made at a different place, and shifts all that's on one side of it.
-type Action = cut | open | move | reverse | open_after_visiting_the_end
-
-fn edits_at(action: Action, at: Int) -> List<rangemap.Edit> {
-  top = Int.max_value()
+// Returns an edit that shifts all that's on one side of a place.
+fn edit_at(kind: Rearrangement, at: Int) -> Edit {
   short = Range(at, at + 3)
-  match action {
-    :cut => [:cut(short)]
-    :open => [:open(short)]
-    :move => [:move(short, 0)]
-    :reverse => [:reverse(Range(0, at))]
-    :open_after_visiting_the_end => [:move(short, top), :move(Range(top - 3, top), 0), :open(short)]
+  match kind {
+    :cut => :cut(short)
+    :open => :open(short)
+    :move => :move(short, 0)
+    :reverse => :reverse(Range(0, at))
   }
 }
 
-test "a long list of any kind of edit, in any order, is applied and made into a map" {
-  action = each(Action.all)
-  changes = places(10_000, each(Order.all)).flat_map(at => edits_at(action, at))
+fn expect_applied_and_made_into_map(changes: [Edit]) {
   var recording = RangeMap()
   recording.insert(Range(0, length), Range(0, length))
 
@@ -162,18 +158,33 @@ test "a long list of any kind of edit, in any order, is applied and made into a 
   for source in 0..125_000 by 12_347 {
     var target: Int? = source
     for change in changes {
-      target = model.position_after(change, target else break).map(wide => Int(wide))
+      target = position_after(change, target else break).map(wide => Int(wide))
     }
 
     expect map.to_target(source) == target
   }
 }
 
+test "a long list of any kind of edit, in any order, is applied and made into a map" {
+  kind = each(Rearrangement.all)
+  expect_applied_and_made_into_map(places(10_000, each(Order.all)).map(at => edit_at(kind, at)))
+}
+
+fn open_after_visiting_the_end(at: Int) -> List<Edit> {
+  short = Range(at, at + 3)
+  [:move(short, top), :move(Range(top - 3, top), 0), :open(short)]
+}
+
+test "a long list that visits the end before each open is applied and made into a map" {
+  changes = places(10_000, each(Order.all)).flat_map(at => open_after_visiting_the_end(at))
+  expect_applied_and_made_into_map(changes)
+}
+
 test "a long list is refused at the one open that goes off the end" {
   var map = RangeMap()
   start = Int.max_value() - length - 3 * 19_000
   map.insert(Range(0, length), Range(start, start + length))
-  changes = places(20_000, :scattered).flat_map(at => edits_at(:open, start + at))
+  changes = places(20_000, :scattered).map(at => edit_at(:open, start + at))
   expect map.apply_all(changes) fails EditListError { place: 19_000, reason: :off_the_end }
 }
 

@@ -15,35 +15,42 @@ fn Batch.of(changes: [Edit]) -> Batch {
   require every change in changes { not change.is_move_into_itself() }
   claim result.places.start == 0 and result.places.end == changes.size and result.describes(changes)
 
-  // Each batch waits here until there's one as long to combine it with, as in a merge sort.
+  // This merges as `compose` does, but counts edits and not pieces. Combining two batches also
+  // copies their overruns, and opens at one spot make many of those with hardly any pieces.
   var waiting = List<Batch>()
   for place, change in changes {
     invariant describe_first(waiting, changes, place)
 
-    var late = Batch.single(place, change)
-    proof single_describes(late, changes, place)
-    while waiting.last() is some(early) and early.places.length() <= late.places.length() {
-      invariant describe_first(waiting, changes, late.places.start)
-      invariant late.describes(changes) and late.places.end == place + 1
+    single = Batch.single(place, change)
+    proof single_describes(single, changes, place)
+    waiting.push(single)
+    while waiting is [.., early, late] and early.places.length() <= late.places.length() {
+      invariant describe_first(waiting, changes, place + 1)
 
-      proof both_describe(early, late, early.then(late), changes)
-      late = early.then(late)
-      _ = waiting.pop()
+      combine_last_two(edit waiting, proof_only(changes))
     }
-
-    waiting.push(late)
   }
 
-  var whole = Batch { places: Range(changes.size, changes.size), map: identity(), overruns: [] }
-  while waiting.pop() is some(early) {
-    invariant describe_first(waiting, changes, whole.places.start)
-    invariant whole.describes(changes) and whole.places.end == changes.size
+  while waiting.size >= 2 {
+    invariant describe_first(waiting, changes, changes.size)
 
-    proof both_describe(early, whole, early.then(whole), changes)
-    whole = early.then(whole)
+    combine_last_two(edit waiting, proof_only(changes))
   }
 
-  whole
+  waiting.pop() else Batch { places: Range(0, 0), map: identity(), overruns: [] }
+}
+
+fn combine_last_two(edit batches: List<Batch>, changes: ProofOnly<List<Edit>>) {
+  require batches.size >= 2
+  proved require describe_first(batches, changes, places_before(batches, batches.size))
+  claim batches.size == (old batches).size - 1
+  claim describe_first(batches, changes, places_before(old batches, (old batches).size))
+
+  late = batches.remove(batches.size - 1)
+  early = batches.remove(batches.size - 1)
+  both = early.then(late)
+  proof both_describe(early, late, both, changes)
+  batches.push(both)
 }
 
 fn Batch.single(place: Size, change: Edit) -> Batch {

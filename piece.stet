@@ -99,12 +99,9 @@ internal fn Piece.join(self, next: Piece) -> Piece? {
   if @from.end != next.from.start { return none }
 
   from = Range(@from.start, next.from.end)
-  if @can_run(:forward) and next.can_run(:forward) and @to.end == next.to.start {
-    Piece(from, Range(@to.start, next.to.end), :forward)
-  } else if @can_run(:reversed) and next.can_run(:reversed) and next.to.end == @to.start {
-    Piece(from, Range(next.to.start, @to.end), :reversed)
-  } else {
-    none
+  match try @direction_in_line(next, 0) {
+    :forward => Piece(from, Range(@to.start, next.to.end), :forward)
+    :reversed => Piece(from, Range(next.to.start, @to.end), :reversed)
   }
 }
 
@@ -114,17 +111,24 @@ internal fn Piece.bridge_to(self, next: Piece) -> Piece? {
   if @from.end >= next.from.start { return none }
 
   gap = Range(@from.end, next.from.start)
-  if @can_run(:forward)
-      and next.can_run(:forward)
-      and i128(next.to.start) - @to.end == gap.length() {
-    Piece(gap, Range(@to.end, next.to.start), :forward)
-  } else if @can_run(:reversed)
-      and next.can_run(:reversed)
-      and i128(@to.start) - next.to.end == gap.length() {
-    Piece(gap, Range(next.to.end, @to.start), :reversed)
-  } else {
-    none
+  match try @direction_in_line(next, gap.length()) {
+    :forward => Piece(gap, Range(@to.end, next.to.start), :forward)
+    :reversed => Piece(gap, Range(next.to.end, @to.start), :reversed)
   }
+}
+
+// Returns the direction in which this piece and next are in line across a gap of the given length,
+// or none if they aren't. Both have to run that way, with just that length between their images.
+fn Piece.direction_in_line(self, next: Piece, gap: u64) -> Direction? {
+  if @can_run(:forward) and next.can_run(:forward) and i128(@to.end) + gap == next.to.start {
+    return :forward
+  }
+
+  if @can_run(:reversed) and next.can_run(:reversed) and i128(next.to.end) + gap == @to.start {
+    return :reversed
+  }
+
+  none
 }
 
 // Whether the piece takes each of its positions to itself.

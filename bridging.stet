@@ -8,14 +8,14 @@ part of rangemap
 pub fn RangeMap.bridge_gaps(edit self, limit: Int) -> Size {
   claim never panics except [index.too_many_pieces]
   claim terminates
-  claim has_bridged(self, old self, limit)
+  claim is_result_of_bridging(self, old self, limit)
   claim result == count_bridgeable(old self, limit, (old self).pieces())
   claim if result == 0 { identical(self, old self) }
   claim if limit <= 0 { result == 0 }
 
   // One call leaves nothing for another with the same limit.
-  claim is_fully_bridged(self, limit) by { leaves_no_bridge(self, old self, limit) }
-  claim if is_fully_bridged(old self, limit) { result == 0 }
+  claim has_nothing_to_bridge(self, limit) by { leaves_no_bridge(self, old self, limit) }
+  claim if has_nothing_to_bridge(old self, limit) { result == 0 }
 
   // A bridge fills a whole gap on the target line too, so no two of them want the same target.
   bridges = @bridges(limit)
@@ -32,10 +32,10 @@ pub fn RangeMap.bridge_gaps(edit self, limit: Int) -> Size {
 
 // Returns a piece for each gap that can be bridged, in source order.
 fn RangeMap.bridges(self, limit: Int) -> List<Piece> {
-  claim are_bridges(self, limit, result)
+  claim fill_gaps_in_order(self, limit, result)
   claim every position: Int {
     every image: Int {
-      any_maps(result, position, image) == is_bridged(self, limit, position, image)
+      any_maps(result, position, image) == bridging_adds(self, limit, position, image)
     }
   }
 
@@ -45,7 +45,7 @@ fn RangeMap.bridges(self, limit: Int) -> List<Piece> {
   all = @pieces()
   for at, late in all {
     // There's a bridge for just those gaps so far that can have one.
-    invariant are_bridges(self, limit, bridges)
+    invariant fill_gaps_in_order(self, limit, bridges)
     invariant every bridge in bridges { at > 0 and bridge.from.end <= all[at - 1].from.start }
     invariant bridges.size == count_bridgeable(self, limit, all[..at])
     invariant has_bridges_for(self, limit, all[..at], bridges)
@@ -76,9 +76,10 @@ internal spec fn can_bridge(map: RangeMap, limit: Int, a: Int, b: Int) -> Bool {
     and (every target in min(x, y) + 1..max(x, y) { map.to_source(target) is none })
 }
 
-// Whether the position is in a gap that can be bridged, and the image is as far from the gap's
-// neighbors' images as the position is from those neighbors.
-internal spec fn is_bridged(map: RangeMap, limit: Int, position: Int, image: Int) -> Bool {
+// Whether bridging the map would newly take the position to the image. The position is then in a
+// gap that can be bridged, and the image is as far from the gap's neighbors' images as the position
+// is from those neighbors.
+internal spec fn bridging_adds(map: RangeMap, limit: Int, position: Int, image: Int) -> Bool {
   any a: Int {
     any b: Int {
       can_bridge(map, limit, a, b) and goes_between(map, a, b, position, image)
@@ -93,17 +94,17 @@ spec fn goes_between(map: RangeMap, a: Int, b: Int, position: Int, image: Int) -
     and image == if x < y { x + (position - a + 1) } else { x - (position - a + 1) }
 }
 
-// Whether bridged is the map with all of those gaps filled, and no other change.
-spec fn has_bridged(bridged: RangeMap, map: RangeMap, limit: Int) -> Bool {
+// Whether bridged is the map with all that bridging adds, and no other change.
+spec fn is_result_of_bridging(bridged: RangeMap, map: RangeMap, limit: Int) -> Bool {
   every position: Int {
     every image: Int {
       bridged.maps(position, image)
-        == (map.maps(position, image) or is_bridged(map, limit, position, image))
+        == (map.maps(position, image) or bridging_adds(map, limit, position, image))
     }
   }
 }
 
-spec fn is_fully_bridged(map: RangeMap, limit: Int) -> Bool {
+spec fn has_nothing_to_bridge(map: RangeMap, limit: Int) -> Bool {
   every a: Int {
     every b: Int { not can_bridge(map, limit, a, b) }
   }

@@ -72,8 +72,7 @@ pub fn compose(chain: [RangeMap]) -> RangeMap {
 
   // `then` rebuilds every piece of its first map, so adding small maps to a large one in turn would
   // take quadratic time. Instead, each waits here until the one after it is at least half its size.
-  // That's counted in pieces, since one map can outweigh all the rest. `Batch.of` has the same
-  // loops.
+  // `Batch.of` has the same loops. These count pieces, since one map can outweigh all the rest.
   var waiting = List<RangeMap>()
   for at, map in chain {
     invariant chains_agree(waiting, chain[..at]) and (waiting.size == 0) == (at == 0)

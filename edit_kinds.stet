@@ -62,7 +62,7 @@ internal fn Edit.pieces(self) -> List<Piece> {
     }
   }
 
-  claim do_not_overlap(result)
+  claim can_form_map(result)
 
   match self {
     :clear(range) => kept(range.below()) + kept(range.above())
@@ -149,7 +149,8 @@ pub spec fn is_pushed_off_at(changes: [Edit], place: Int, position: Int) -> Bool
 
 spec fn is_on_line(position: Int) -> Bool { Int.min_value() <= position < Int.max_value() }
 
-internal spec fn do_not_overlap(pieces: [Piece]) -> Bool {
+// Whether the pieces are in source order, and no two of them share a position on either line.
+internal spec fn can_form_map(pieces: [Piece]) -> Bool {
   every late in 0..pieces.size {
     every early in 0..late {
       pieces[early].from.end <= pieces[late].from.start

@@ -175,7 +175,7 @@ fn RangeMap.lift(edit self, range: Range, edit lifted: List<Piece>, map: ProofOn
 }
 
 fn RangeMap.remove(edit self, removed: Piece) {
-  proved require @by_source.agrees_with(:mapped(removed))
+  proved require @by_source.pieces_agree_with(:mapped(removed))
   claim is_cleared(old self, self, removed.to.start, removed.to.end)
 
   prove every position: Int {

@@ -19,7 +19,7 @@ internal type Index { by_end: SortedMap<Int, Piece> }
   // No two pieces overlap, and none continues another.
   claim every early in @by_end.entries() {
     every late in @by_end.entries() {
-      if early.key < late.key { is_apart(early.value, late.value) }
+      if early.key < late.key { precedes_without_joining(early.value, late.value) }
     }
   }
 
@@ -42,7 +42,7 @@ internal fn Index.pieces(self) -> List<Piece> {
   }
 
   claim every late in 0..result.size {
-    every early in 0..late { is_apart(result[early], result[late]) }
+    every early in 0..late { precedes_without_joining(result[early], result[late]) }
   }
 
   proof @by_end.is_ascending_when_valid()
@@ -60,14 +60,14 @@ internal fn Index.translate(self, position: Int) -> Int? {
 internal fn Index.translate_range(self, range: Range) -> List<Part> {
   claim tiles(result, range.start, range.end)
   claim total_length(result) == range.end - range.start
-  claim every part in result { @agrees_with(part) }
+  claim every part in result { @pieces_agree_with(part) }
   claim every part in result { @ends_at_edge(part, range) }
 
   var parts = List<Part>(), reached = range.start
   for entry in @by_end.iter().greater_than(range.start) {
     invariant range.start <= reached <= range.end
     invariant tiles(parts, range.start, reached) and total_length(parts) == reached - range.start
-    invariant every part in parts { @agrees_with(part) }
+    invariant every part in parts { @pieces_agree_with(part) }
 
     // The pieces that are still to come are exactly those beyond what's been reached.
     invariant _rest.is_valid() and not _rest.is_reversed()
@@ -122,7 +122,7 @@ internal fn Index.add(edit self, piece: Piece) {
 
   // That settles the upper side, so only the lower one is left.
   prove every entry in @by_end.entries() {
-    entry.key <= whole.from.start or is_apart(whole, entry.value)
+    entry.key <= whole.from.start or precedes_without_joining(whole, entry.value)
   }
 
   if @by_end.get(piece.from.start) is some(previous) and previous.join(whole) is some(longer) {
@@ -184,7 +184,7 @@ fn Index.add_outside(edit self, piece: Piece, range: Range) {
 fn Index.store(edit self, piece: Piece) {
   require @by_end.size < max_pieces
   proved require every entry in @by_end.entries() {
-    is_apart(entry.value, piece) or is_apart(piece, entry.value)
+    precedes_without_joining(entry.value, piece) or precedes_without_joining(piece, entry.value)
   }
 
   claim never panics
@@ -258,7 +258,8 @@ spec fn Index.is_one_to_one(self) -> Bool {
   }
 }
 
-internal spec fn Index.agrees_with(self, part: Part) -> Bool {
+// Whether the part says what the stored pieces do. The code's loops and the lemmas work with this.
+internal spec fn Index.pieces_agree_with(self, part: Part) -> Bool {
   match part {
     :mapped(piece) => every position in piece.from.start..piece.from.end {
       @maps(position, piece.exact_image(position))
@@ -267,6 +268,7 @@ internal spec fn Index.agrees_with(self, part: Part) -> Bool {
   }
 }
 
+// Whether no piece maps a position of the range.
 internal spec fn Index.is_free(self, range: Range) -> Bool {
   every entry in @by_end.entries() {
     max(entry.value.from.start, range.start) >= min(entry.value.from.end, range.end)
@@ -290,11 +292,14 @@ internal spec fn Index.is_shortest_split(self, range: Range, parts: [Part]) -> B
   }
 }
 
+// Whether the parts are a right translation of the range.
 spec fn Index.can_split(self, range: Range, parts: [Part]) -> Bool {
-  tiles(parts, range.start, range.end) and every part in parts { @answers_as(part) }
+  tiles(parts, range.start, range.end) and every part in parts { @lookups_agree_with(part) }
 }
 
-spec fn Index.answers_as(self, part: Part) -> Bool {
+// Whether the part says what `translate` returns for each of its positions. That's a caller's view
+// of `pieces_agree_with`, so that what counts as a right split doesn't depend on what's stored.
+spec fn Index.lookups_agree_with(self, part: Part) -> Bool {
   every position in part.from().start..part.from().end {
     @translate(position) == if part is :mapped(piece) { piece.translate(position) } else { none }
   }
@@ -312,6 +317,7 @@ spec fn Index.has_edge(self, edge: Int) -> Bool {
   }
 }
 
-spec fn is_apart(early: Piece, late: Piece) -> Bool {
+// Whether early's `from` range comes before late's, and they can't be joined. They may still touch.
+spec fn precedes_without_joining(early: Piece, late: Piece) -> Bool {
   early.from.end <= late.from.start and not late.continues(early)
 }

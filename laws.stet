@@ -144,7 +144,7 @@ pub fn bridging_mends_a_clear(
 
   var mended = copy map
   mended.apply(:clear(lost))
-  proof clear_is_bridged(map, mended, piece, lost, limit, position)
+  proof bridging_adds_what_was_cleared(map, mended, piece, lost, limit, position)
   _ = mended.bridge_gaps(limit)
   source = map.to_source(position) else return false
   prove mended.to_target(source) == position

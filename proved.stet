@@ -3,4 +3,4 @@
 part laws, lemmas/laws
 
 import ./edit_kinds { carry_all, is_pushed_off_at }
-import ./rangemap { Edit, EditListError, Piece, Range, RangeMap, can_bridge, is_bridged }
+import ./rangemap { Edit, EditListError, Piece, Range, RangeMap, can_bridge, bridging_adds }

@@ -103,7 +103,7 @@ proof fn traces_further(
   later: Overrun,
   found: Part,
 ) {
-  require early.map.by_target.agrees_with(found), later.range.start <= found.from().start
+  require early.map.by_target.pieces_agree_with(found), later.range.start <= found.from().start
   require is_tracing(before, early, done, later, found.from().start)
   require if found is :mapped(back) {
     overruns == before + [Overrun { place: later.place, range: back.to }]
@@ -118,14 +118,14 @@ proof fn traces_further(
 
 // A part of a target range names all the positions that go there.
 proof fn trace_is_sound(map: RangeMap, found: Part) {
-  require map.by_target.agrees_with(found)
+  require map.by_target.pieces_agree_with(found)
   claim every position: Int {
     (found is :mapped(back) and back.to.start <= position < back.to.end)
       == (map.to_target(position) is some(middle)
         and found.from().start <= middle < found.from().end)
   } by {
     if found is :mapped(back) {
-      prove map.by_source.agrees_with(:mapped(back.inverse()))
+      prove map.by_source.pieces_agree_with(:mapped(back.inverse()))
       if map.to_target(position) is some(middle) {
         stretch_is_closed(map, back.inverse(), position, middle)
       }

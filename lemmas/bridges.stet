@@ -4,7 +4,7 @@
 part of rangemap
 
 // Whether the piece fills a gap that can be bridged, and does so in the right direction.
-spec fn is_bridge(map: RangeMap, limit: Int, bridge: Piece) -> Bool {
+spec fn fills_bridgeable_gap(map: RangeMap, limit: Int, bridge: Piece) -> Bool {
   can_bridge(map, limit, bridge.from.start, bridge.from.end)
     and map.to_target(bridge.from.start - 1) is some(x)
     and map.to_target(bridge.from.end) is some(y)
@@ -12,10 +12,11 @@ spec fn is_bridge(map: RangeMap, limit: Int, bridge: Piece) -> Bool {
     and (bridge.from.length() == 1 or (bridge.direction is :forward) == (x < y))
 }
 
-spec fn are_bridges(map: RangeMap, limit: Int, bridges: [Piece]) -> Bool {
-  (every bridge in bridges { is_bridge(map, limit, bridge) }) and every late in 0..bridges.size {
-    every early in 0..late { bridges[early].from.end <= bridges[late].from.start }
-  }
+spec fn fill_gaps_in_order(map: RangeMap, limit: Int, bridges: [Piece]) -> Bool {
+  (every bridge in bridges { fills_bridgeable_gap(map, limit, bridge) })
+    and every late in 0..bridges.size {
+      every early in 0..late { bridges[early].from.end <= bridges[late].from.start }
+    }
 }
 
 // Whether larger is the map with the pieces added.
@@ -34,7 +35,7 @@ spec fn are_pieces_of(map: RangeMap, all: [Piece]) -> Bool {
   (every late in 0..all.size {
     every early in 0..late { all[early].from.end <= all[late].from.start }
   })
-    and (every piece in all { map.by_source.agrees_with(:mapped(piece)) })
+    and (every piece in all { map.by_source.pieces_agree_with(:mapped(piece)) })
     and every position: Int {
       (map.to_target(position) is not none) == is_covered(all, position)
     }
@@ -49,7 +50,7 @@ proof fn neighbors_decide(map: RangeMap, limit: Int, all: [Piece], at: Int) {
   claim if early.bridge_to(late) is some(bridge)
       and bridge.from.length() <= limit
       and not map.has_target_in(bridge.to) {
-    is_bridge(map, limit, bridge)
+    fills_bridgeable_gap(map, limit, bridge)
   } else {
     not can_bridge(map, limit, early.from.end, late.from.start)
   }
@@ -81,10 +82,10 @@ spec fn has_span(bridges: [Piece], a: Int, b: Int) -> Bool {
 
 proof fn has_every_bridge(map: RangeMap, limit: Int, all: [Piece], bridges: [Piece]) {
   require are_pieces_of(map, all)
-  require are_bridges(map, limit, bridges), has_bridges_for(map, limit, all, bridges)
+  require fill_gaps_in_order(map, limit, bridges), has_bridges_for(map, limit, all, bridges)
   claim every position: Int {
     every image: Int {
-      any_maps(bridges, position, image) == is_bridged(map, limit, position, image)
+      any_maps(bridges, position, image) == bridging_adds(map, limit, position, image)
     }
   }
 
@@ -103,7 +104,7 @@ proof fn has_room_for_bridge(
   at: Int,
 ) {
   require 0 <= at < bridges.size,
-    are_bridges(map, limit, bridges),
+    fill_gaps_in_order(map, limit, bridges),
     has_added(larger, map, bridges[..at])
   claim larger.by_source.is_free(bridges[at].from) and larger.by_target.is_free(bridges[at].to)
 
@@ -117,8 +118,8 @@ proof fn has_room_for_bridge(
 
 // Each fills a whole gap on the target line, so two that met there would have the same neighbors.
 proof fn share_no_target(map: RangeMap, limit: Int, early: Piece, late: Piece) {
-  require is_bridge(map, limit, early),
-    is_bridge(map, limit, late),
+  require fills_bridgeable_gap(map, limit, early),
+    fills_bridgeable_gap(map, limit, late),
     early.from.end <= late.from.start
   claim are_disjoint(early.to, late.to)
 
@@ -130,8 +131,8 @@ proof fn share_no_target(map: RangeMap, limit: Int, early: Piece, late: Piece) {
 }
 
 proof fn leaves_no_bridge(bridged: RangeMap, map: RangeMap, limit: Int) {
-  require has_bridged(bridged, map, limit)
-  claim is_fully_bridged(bridged, limit)
+  require is_result_of_bridging(bridged, map, limit)
+  claim has_nothing_to_bridge(bridged, limit)
 
   prove every a: Int {
     every b: Int { not can_bridge(bridged, limit, a, b) }
@@ -143,7 +144,7 @@ proof fn leaves_no_bridge(bridged: RangeMap, map: RangeMap, limit: Int) {
 // No bridge ends beside a gap, so a gap that's left has the neighbors that it had before. It would
 // then have been filled, so there's no such gap.
 proof fn was_bridgeable(bridged: RangeMap, map: RangeMap, limit: Int, a: Int, b: Int) {
-  require has_bridged(bridged, map, limit), can_bridge(bridged, limit, a, b)
+  require is_result_of_bridging(bridged, map, limit), can_bridge(bridged, limit, a, b)
   claim can_bridge(map, limit, a, b) and bridged.to_target(a) is not none
 
   x = bridged.to_target(a - 1) else never
@@ -168,7 +169,9 @@ proof fn was_bridgeable(bridged: RangeMap, map: RangeMap, limit: Int, a: Int, b:
 }
 
 proof fn is_filled(bridged: RangeMap, map: RangeMap, limit: Int, a: Int, b: Int, position: Int) {
-  require has_bridged(bridged, map, limit), can_bridge(map, limit, a, b), a - 1 <= position <= b
+  require is_result_of_bridging(bridged, map, limit),
+    can_bridge(map, limit, a, b),
+    a - 1 <= position <= b
   claim bridged.to_target(position) is not none
 
   x = map.to_target(a - 1) else never

@@ -51,7 +51,7 @@ proof fn step_is_sound(
   first: Piece,
   step: Part,
 ) {
-  require map.by_source.agrees_with(:mapped(first)), next.by_source.agrees_with(step)
+  require map.by_source.pieces_agree_with(:mapped(first)), next.by_source.pieces_agree_with(step)
   require every later in left { are_disjoint(first.from, later.from) }
   require is_composing(composed, map, next, left, first, step.from().start)
 
@@ -94,7 +94,7 @@ proof fn answers_through(
   image: Int,
 ) {
   require Int.min_value() <= position <= Int.max_value()
-  require map.by_source.agrees_with(:mapped(first)), next.by_source.agrees_with(step)
+  require map.by_source.pieces_agree_with(:mapped(first)), next.by_source.pieces_agree_with(step)
   claim (step is :mapped(second)
       and first.then(second) is some(both)
       and both.maps(position, image))

@@ -4,7 +4,7 @@
 part of index
 
 proof fn crosses_no_edge(index: Index, part: Part, edge: Int) {
-  require index.is_one_to_one(), index.agrees_with(part), index.has_edge(edge)
+  require index.is_one_to_one(), index.pieces_agree_with(part), index.has_edge(edge)
   claim not (part.from().start < edge < part.from().end)
 
   if part is :mapped(piece) and piece.from.start < edge < piece.from.end {
@@ -13,7 +13,7 @@ proof fn crosses_no_edge(index: Index, part: Part, edge: Int) {
 
     // The two meet at the edge with neighboring images, so they'd have been joined.
     prove early.from.end == edge and late.from.start == edge
-    prove is_apart(early, late)
+    prove precedes_without_joining(early, late)
     share_no_image(index, early, late)
   }
 }

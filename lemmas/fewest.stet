@@ -5,7 +5,10 @@ part of index
 
 internal proof fn has_fewest_parts(index: Index, range: Range, parts: [Part]) {
   require index.is_one_to_one(), tiles(parts, range.start, range.end)
-  require every part in parts { index.agrees_with(part) and index.ends_at_edge(part, range) }
+  require every part in parts {
+    index.pieces_agree_with(part) and index.ends_at_edge(part, range)
+  }
+
   claim index.is_shortest_split(range, parts)
 
   prove every rival: List<Part> {
@@ -21,7 +24,9 @@ proof fn is_no_longer(index: Index, range: Range, parts: [Part], rival: [Part]) 
   require every part in parts { index.ends_at_edge(part, range) }
   claim parts.size <= rival.size
 
-  prove every part in rival { index.agrees_with(part) } by { answers_agree(index, part) }
+  prove every part in rival { index.pieces_agree_with(part) } by {
+    pieces_agree_if_lookups_do(index, part)
+  }
 
   if rival.size < parts.size { stays_ahead(index, range, parts, rival, rival.size) }
 }
@@ -31,7 +36,7 @@ proof fn stays_ahead(index: Index, range: Range, parts: [Part], rival: [Part], c
   require index.is_one_to_one(), 0 <= count <= rival.size, count < parts.size
   require tiles(parts, range.start, range.end), tiles(rival, range.start, range.end)
   require every part in parts { index.ends_at_edge(part, range) }
-  require every part in rival { index.agrees_with(part) }
+  require every part in rival { index.pieces_agree_with(part) }
   claim boundary(rival, range.start, count) <= boundary(parts, range.start, count)
   decreases count
 
@@ -41,9 +46,9 @@ proof fn stays_ahead(index: Index, range: Range, parts: [Part], rival: [Part], c
   }
 }
 
-proof fn answers_agree(index: Index, part: Part) {
-  require index.answers_as(part)
-  claim index.agrees_with(part)
+proof fn pieces_agree_if_lookups_do(index: Index, part: Part) {
+  require index.lookups_agree_with(part)
+  claim index.pieces_agree_with(part)
 
   if part is :gap(gap) { prove index.first_taken(gap) is none }
 }

@@ -28,7 +28,7 @@ proof fn overruns_alike(stepped: RangeMap, map: RangeMap, changes: [Edit], place
   }
 }
 
-proof fn clear_is_bridged(
+proof fn bridging_adds_what_was_cleared(
   map: RangeMap,
   cleared: RangeMap,
   piece: Piece,
@@ -43,7 +43,7 @@ proof fn clear_is_bridged(
       == if map.to_target(source) is some(target) and not lost.has(target) { target } else { none }
   }
 
-  claim map.to_source(position) is some(source) and is_bridged(cleared, limit, source, position)
+  claim map.to_source(position) is some(source) and bridging_adds(cleared, limit, source, position)
 
   back = piece.inverse()
   a = min(back.exact_image(lost.start), back.exact_image(lost.end - 1))

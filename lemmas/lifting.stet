@@ -36,7 +36,7 @@ proof fn one_more_is_lifted(
   lifted: [Piece],
   added: Piece,
 ) {
-  require is_lifted_from(map, before, lifted), before.by_source.agrees_with(:mapped(added))
+  require is_lifted_from(map, before, lifted), before.by_source.pieces_agree_with(:mapped(added))
   require is_cleared(before, rest, added.to.start, added.to.end)
   claim is_lifted_from(map, rest, lifted + [added])
 
@@ -57,7 +57,7 @@ proof fn one_more_is_lifted(
 }
 
 proof fn clears_further(map: RangeMap, before: RangeMap, rest: RangeMap, start: Int, found: Part) {
-  require map.by_target.agrees_with(found), start <= found.from().start
+  require map.by_target.pieces_agree_with(found), start <= found.from().start
   require is_cleared(map, before, start, found.from().start)
   require if found is :mapped(back) {
     is_cleared(before, rest, back.from.start, back.from.end)

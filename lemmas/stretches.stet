@@ -5,7 +5,7 @@ part of rangemap
 
 // Whether each of the pieces says what the map does, and no two of them overlap.
 spec fn are_stretches_of(map: RangeMap, pieces: [Piece]) -> Bool {
-  (every first in pieces { map.by_source.agrees_with(:mapped(first)) })
+  (every first in pieces { map.by_source.pieces_agree_with(:mapped(first)) })
     and every late in 0..pieces.size {
       every early in 0..late { are_disjoint(pieces[early].from, pieces[late].from) }
     }
@@ -13,7 +13,7 @@ spec fn are_stretches_of(map: RangeMap, pieces: [Piece]) -> Bool {
 
 // No pair has just one of its ends in a stretch of the map.
 proof fn stretch_is_closed(map: RangeMap, stretch: Piece, position: Int, image: Int) {
-  require map.by_source.agrees_with(:mapped(stretch)), map.maps(position, image)
+  require map.by_source.pieces_agree_with(:mapped(stretch)), map.maps(position, image)
   claim (stretch.from.start <= position < stretch.from.end)
     == (stretch.to.start <= image < stretch.to.end)
 

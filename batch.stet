@@ -4,19 +4,19 @@
 part of rangemap
 
 // What the edits at some consecutive places in a list do together. The map can't say why it leaves
-// a position out, so the overruns list those that are pushed off the end, in order of place.
-type Batch { places: Range, map: RangeMap, overruns: List<Overrun> }
-  claim are_in_order(@overruns, @places.start, @places.end)
+// a position out, so `pushed_off` lists those that are pushed off the end, in order of place.
+type Batch { places: Range, map: RangeMap, pushed_off: List<PushedOff> }
+  claim are_in_order(@pushed_off, @places.start, @places.end)
 
 // Positions that the open at a place pushes off the end, numbered as they were before the batch.
-type Overrun { place: Int, range: Range }
+type PushedOff { place: Int, range: Range }
 
 fn Batch.of(changes: [Edit]) -> Batch {
   require every change in changes { not change.is_move_into_itself() }
   claim result.places.start == 0 and result.places.end == changes.size and result.describes(changes)
 
   // This merges as `compose` does, but counts edits and not pieces. Combining two batches also
-  // copies their overruns, and opens at one spot make many of those with hardly any pieces.
+  // copies their `pushed_off`, and opens at one spot make that long with hardly any pieces.
   var waiting = List<Batch>()
   for place, change in changes {
     invariant describe_first(waiting, changes, place)
@@ -37,7 +37,7 @@ fn Batch.of(changes: [Edit]) -> Batch {
     combine_last_two(edit waiting, proof_only(changes))
   }
 
-  waiting.pop() else Batch { places: Range(0, 0), map: identity(), overruns: [] }
+  waiting.pop() else Batch { places: Range(0, 0), map: identity(), pushed_off: [] }
 }
 
 fn combine_last_two(edit batches: List<Batch>, changes: ProofOnly<List<Edit>>) {
@@ -61,7 +61,7 @@ fn Batch.single(place: Size, change: Edit) -> Batch {
   Batch {
     places: Range(place, place + 1),
     map: map_of_edit(change),
-    overruns: if range.is_empty() { [] } else { [Overrun { place, range }] },
+    pushed_off: if range.is_empty() { [] } else { [PushedOff { place, range }] },
   }
 }
 
@@ -69,33 +69,33 @@ fn Batch.then(self, next: Batch) -> Batch {
   require @places.end == next.places.start
   claim result.combines(self, next)
 
-  var overruns = copy @overruns
-  for at, later in next.overruns {
+  var pushed_off = copy @pushed_off
+  for at, later in next.pushed_off {
     invariant are_in_order(
-      overruns,
+      pushed_off,
       @places.start,
-      if at == 0 { @places.end } else { next.overruns[at - 1].place + 1 },
+      if at == 0 { @places.end } else { next.pushed_off[at - 1].place + 1 },
     )
-    invariant has_traced(overruns, self, next.overruns[..at])
+    invariant has_traced(pushed_off, self, next.pushed_off[..at])
 
     sources = @map.by_target.translate_range(later.range)
     for done, found in sources {
       invariant is_tracing(
-        overruns,
+        pushed_off,
         self,
-        next.overruns[..at],
+        next.pushed_off[..at],
         later,
         boundary(sources, later.range.start, done),
       )
 
-      spec before = overruns
+      spec before = pushed_off
       if found is :mapped(back) {
-        overruns.push(Overrun { place: later.place, range: back.to })
+        pushed_off.push(PushedOff { place: later.place, range: back.to })
       }
 
-      proof traces_further(before, overruns, self, next.overruns[..at], later, found)
+      proof traces_further(before, pushed_off, self, next.pushed_off[..at], later, found)
     }
   }
 
-  Batch { places: Range(@places.start, next.places.end), map: @map.then(next.map), overruns }
+  Batch { places: Range(@places.start, next.places.end), map: @map.then(next.map), pushed_off }
 }

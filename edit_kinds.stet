@@ -23,6 +23,7 @@ pub Edit is Shown {
   }
 }
 
+// `off_the_end` means that the edit would push a mapped position off the end of the line.
 pub type EditError = off_the_end | move_into_itself
 
 pub EditError is Shown {
@@ -122,6 +123,7 @@ pub spec fn Edit.exact_image(self, position: Int) -> Int? {
   }
 }
 
+// Whether the edit pushes the position off the end, which is to the largest Int or beyond.
 pub spec fn Edit.pushes_off(self, position: Int) -> Bool {
   is_on_line(position) and @exact_image(position) is some(image) and image >= Int.max_value()
 }

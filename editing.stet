@@ -55,7 +55,7 @@ pub fn RangeMap.apply_all(edit self, changes: [Edit]) fails EditListError {
   // An open that comes before a bad move may be refused first.
   bad_move = changes.find_where(change => change.is_move_into_itself())
   batch = Batch.of(changes[..bad_move else changes.size])
-  if @first_overrun(batch) is some(place) { fail EditListError { place, reason: :off_the_end } }
+  if @first_to_push_off(batch) is some(place) { fail EditListError { place, reason: :off_the_end } }
   if bad_move is some(place) { fail EditListError { place, reason: :move_into_itself } }
 
   @follow(batch.map)
@@ -86,23 +86,23 @@ pub fn RangeMap.of_edits(changes: [Edit]) -> RangeMap fails EditListError {
 }
 
 // Returns the place of the first edit in the batch that would push a mapped position off the end.
-fn RangeMap.first_overrun(self, batch: Batch) -> Int? {
+fn RangeMap.first_to_push_off(self, batch: Batch) -> Int? {
   claim if result is some(place) {
     any target: Int {
-      @to_source(target) is not none and has_overrun(batch.overruns, place, target)
+      @to_source(target) is not none and lists_as_pushed_off(batch.pushed_off, place, target)
     }
   }
 
   claim every place: Int {
     every target: Int {
-      if @to_source(target) is not none and has_overrun(batch.overruns, place, target) {
+      if @to_source(target) is not none and lists_as_pushed_off(batch.pushed_off, place, target) {
         result is some(first) and first <= place
       }
     }
   }
 
-  overrun = try batch.overruns.first_where(overrun => @has_target_in(overrun.range))
-  overrun.place
+  pushed = try batch.pushed_off.first_where(pushed => @has_target_in(pushed.range))
+  pushed.place
 }
 
 fn map_of_edit(change: Edit) -> RangeMap {

@@ -93,7 +93,7 @@ pub fn list_is_one_by_one(map: RangeMap, changes: [Edit]) -> Bool {
     invariant if refusal is some(refused) { place <= refused.place }
     invariant has_made(stepped, map, changes[..place])
 
-    proof overruns_alike(stepped, map, changes, place)
+    proof pushes_off_alike(stepped, map, changes, place)
     stepped.apply(change) catch reason {
       return refusal == EditListError { place, reason } and listed == map
     }

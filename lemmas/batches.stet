@@ -2,19 +2,21 @@
 
 part of rangemap
 
-spec fn has_overrun(overruns: [Overrun], place: Int, position: Int) -> Bool {
-  any overrun in overruns {
-    overrun.place == place and overrun.range.start <= position < overrun.range.end
+// Whether the list says that the edit at the place pushes the position off the end.
+spec fn lists_as_pushed_off(pushed_off: [PushedOff], place: Int, position: Int) -> Bool {
+  any pushed in pushed_off {
+    pushed.place == place and pushed.range.start <= position < pushed.range.end
   }
 }
 
-spec fn are_in_order(overruns: [Overrun], start: Int, end: Int) -> Bool {
-  (every overrun in overruns { start <= overrun.place < end }) and every late in 0..overruns.size {
-    every early in 0..late { overruns[early].place <= overruns[late].place }
-  }
+spec fn are_in_order(pushed_off: [PushedOff], start: Int, end: Int) -> Bool {
+  (every pushed in pushed_off { start <= pushed.place < end })
+    and every late in 0..pushed_off.size {
+      every early in 0..late { pushed_off[early].place <= pushed_off[late].place }
+    }
 }
 
-// Whether the batch's map and overruns are those of the edits at its places.
+// Whether the batch's map, and what it lists as pushed off, are those of the edits at its places.
 spec fn Batch.describes(self, changes: [Edit]) -> Bool {
   opaque
   0 <= @places.start <= @places.end <= changes.size
@@ -23,7 +25,7 @@ spec fn Batch.describes(self, changes: [Edit]) -> Bool {
     })
     and every place: Int {
       every position: Int {
-        has_overrun(@overruns, place, position)
+        lists_as_pushed_off(@pushed_off, place, position)
           == is_pushed_off_at(changes[@places.start..@places.end], place - @places.start, position)
       }
     }
@@ -46,7 +48,8 @@ spec fn Batch.is_single(self, place: Int, change: Edit) -> Bool {
     and (every position: Int { @map.to_target(position) == change.carry(position) })
     and every other: Int {
       every position: Int {
-        has_overrun(@overruns, other, position) == (other == place and change.pushes_off(position))
+        lists_as_pushed_off(@pushed_off, other, position)
+          == (other == place and change.pushes_off(position))
       }
     }
 }
@@ -62,56 +65,58 @@ spec fn Batch.combines(self, early: Batch, late: Batch) -> Bool {
           none
         }
     })
-    and has_traced(@overruns, early, late.overruns)
+    and has_traced(@pushed_off, early, late.pushed_off)
 }
 
-// Whether overruns has early's own, and the later ones that are done, traced back through its map.
-spec fn has_traced(overruns: [Overrun], early: Batch, done: [Overrun]) -> Bool {
+// Whether pushed_off has early's own, and the later ones that are done, traced back through its
+// map.
+spec fn has_traced(pushed_off: [PushedOff], early: Batch, done: [PushedOff]) -> Bool {
   every place: Int {
     every position: Int {
-      has_overrun(overruns, place, position)
-        == (has_overrun(early.overruns, place, position)
-          or (early.map.to_target(position) is some(middle) and has_overrun(done, place, middle)))
+      lists_as_pushed_off(pushed_off, place, position)
+        == (lists_as_pushed_off(early.pushed_off, place, position)
+          or (early.map.to_target(position) is some(middle)
+            and lists_as_pushed_off(done, place, middle)))
     }
   }
 }
 
 // The same, partway through one more: for its positions below reached.
 spec fn is_tracing(
-  overruns: [Overrun],
+  pushed_off: [PushedOff],
   early: Batch,
-  done: [Overrun],
-  later: Overrun,
+  done: [PushedOff],
+  later: PushedOff,
   reached: Int,
 ) -> Bool {
   every place: Int {
     every position: Int {
-      has_overrun(overruns, place, position)
-        == (has_overrun(early.overruns, place, position)
+      lists_as_pushed_off(pushed_off, place, position)
+        == (lists_as_pushed_off(early.pushed_off, place, position)
           or (early.map.to_target(position) is some(middle)
-            and (has_overrun(done, place, middle)
+            and (lists_as_pushed_off(done, place, middle)
               or (place == later.place and later.range.start <= middle < reached))))
     }
   }
 }
 
 proof fn traces_further(
-  before: [Overrun],
-  overruns: [Overrun],
+  before: [PushedOff],
+  pushed_off: [PushedOff],
   early: Batch,
-  done: [Overrun],
-  later: Overrun,
+  done: [PushedOff],
+  later: PushedOff,
   found: Part,
 ) {
   require early.map.by_target.pieces_agree_with(found), later.range.start <= found.from().start
   require is_tracing(before, early, done, later, found.from().start)
   require if found is :mapped(back) {
-    overruns == before + [Overrun { place: later.place, range: back.to }]
+    pushed_off == before + [PushedOff { place: later.place, range: back.to }]
   } else {
-    overruns == before
+    pushed_off == before
   }
 
-  claim is_tracing(overruns, early, done, later, found.from().end)
+  claim is_tracing(pushed_off, early, done, later, found.from().end)
 
   trace_is_sound(early.map, found)
 }
@@ -152,7 +157,7 @@ proof fn both_describe(early: Batch, late: Batch, both: Batch, changes: [Edit]) 
 
   prove every place: Int {
     every position: Int {
-      has_overrun(both.overruns, place, position)
+      lists_as_pushed_off(both.pushed_off, place, position)
         == is_pushed_off_at(all, place - both.places.start, position)
     }
   } by {

@@ -9,7 +9,7 @@ spec fn has_made(stepped: RangeMap, map: RangeMap, changes: [Edit]) -> Bool {
   }
 }
 
-proof fn overruns_alike(stepped: RangeMap, map: RangeMap, changes: [Edit], place: Int) {
+proof fn pushes_off_alike(stepped: RangeMap, map: RangeMap, changes: [Edit], place: Int) {
   require 0 <= place < changes.size, has_made(stepped, map, changes[..place])
   claim every target: Int {
     if stepped.to_source(target) is some(source) and changes[place].pushes_off(target) {

@@ -51,6 +51,8 @@ internal fn Index.pieces(self) -> List<Piece> {
 
 internal fn Index.translate(self, position: Int) -> Int? {
   claim every image: Int { (result == image) == @maps(position, image) }
+
+  // This is the first claim for the image that's returned. Callers' proofs don't find it unaided.
   claim if result is some(image) { @maps(position, image) }
 
   piece = try @piece_at_or_after(position)
@@ -94,11 +96,13 @@ internal fn Index.translate_range(self, range: Range) -> List<Part> {
 // Returns the first stretch of the range that a piece covers, or none if all of it is free.
 internal fn Index.first_taken(self, range: Range) -> Range? {
   claim (result is none) == @is_free(range)
+  claim if result is some(taken) { @is_first_taken(range, taken) }
+
+  // This follows from the last claim, but it names a position that's mapped. Callers' proofs need
+  // one, and the prover doesn't find it by itself.
   claim if result is some(taken) {
     range.has(taken.start) and @translate(taken.start) is not none
   }
-
-  claim if result is some(taken) { @is_first_taken(range, taken) }
 
   piece = try @piece_at_or_after(range.start)
   piece.from.overlap(range)
@@ -107,7 +111,10 @@ internal fn Index.first_taken(self, range: Range) -> Range? {
 // Adds a piece whose `from` range is free, and joins it to the neighbors that continue it.
 internal fn Index.add(edit self, piece: Piece) {
   proved require @is_free(piece.from)
+
+  // README.md promises this number. If it said `max_pieces`, lowering that would lower the promise.
   claim before too_many_pieces { (old @by_end).size >= 1 << 48 }
+
   claim every position: Int {
     every image: Int {
       @maps(position, image) == ((old self).maps(position, image) or piece.maps(position, image))

@@ -127,6 +127,10 @@ pub fn RangeMap.insert(edit self, source: Range, target: Range, direction: Direc
 // Adds a piece that's free on both sides.
 fn RangeMap.add(edit self, added: Piece) {
   proved require @by_source.is_free(added.from) and @by_target.is_free(added.to)
+
+  // The two claims say the same, as lookups for `insert` and as pairs for the loops that add
+  // pieces. Without either, a caller's proof takes a long search, which each importer would have to
+  // repeat.
   claim every position: Int {
     @to_target(position) == (added.translate(position) else (old self).to_target(position))
   } by {

@@ -3,4 +3,4 @@
 . test/helpers.sh
 
 new_program "$PWD" <tests/importers/every_call.stet
-expect_release_prints 4 2 0 3 'true true' true 0 '[0..10 -> 5..15]'
+expect_release_prints "$(cat tests/importers/every_call.expected)"

@@ -9,6 +9,8 @@ trap 'rm -rf "$work"' EXIT
 program=$work/program
 
 # Makes a project that adds the package in $1, with the source on standard input as its main file.
+# The source says `import rangemap`, since that's how a program inside this folder has to name the
+# package for stet to check it. A user's says `import local/rangemap`, so that line is changed.
 new_program() {
   rm -rf "$program"
   stet new "$program" tool empty </dev/null >/dev/null

@@ -5,8 +5,24 @@
 new_program "$PWD" <tests/importers/in_turn.stet
 expect_release_prints '13'
 
-sed 's/claim result == .*/claim result == position/' tests/importers/in_turn.stet |
-  new_program "$PWD"
+# This program can't be in tests/importers/, where it would fail the package's own `stet prove`.
+new_program "$PWD" <<'END'
+import rangemap { Range, RangeMap }
+
+fn through(map: RangeMap, next: RangeMap, position: Int) -> Int? {
+  claim result == position
+
+  map.then(next).to_target(position)
+}
+
+fn main() {
+  var map = RangeMap()
+  map.insert(Range(0, 10), Range(5, 15))
+  if through(map, map, 3) is some(target) { Console.print("{target}") }
+}
+END
+
 if release; then fail "A false claim was released."; fi
-grep -q 'the claim at src/main.stet:6 is false' "$work/log" || fail "Its claim wasn't blamed."
+line=$(grep -n 'claim result' "$program/src/main.stet" | cut -d: -f1)
+grep -q "the claim at src/main.stet:$line is false" "$work/log" || fail "Its claim wasn't blamed."
 if grep -q '^deps/' "$work/log"; then fail "The package was blamed too."; fi

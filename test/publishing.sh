@@ -11,9 +11,11 @@ cp -R ./* "$work/rangemap"
 if grep -Eq 'error:|warning:|will have to prove' "$work/log"; then fail "It reported a problem."; fi
 
 new_program "$work"/published/*.tar <tests/importers/every_call.stet
+
+# A user trusts a package by writing `trusted` on its line of package.stet.
 sed 's|^package local/rangemap .*|& trusted|' "$program/package.stet" >"$work/trusting"
 mv "$work/trusting" "$program/package.stet"
 
 (cd "$program" && stet prove) >"$work/log" 2>&1 || fail "The trusting program wasn't proved."
 grep -q '^Assumed .* local/rangemap' "$work/log" || fail "The package's claims weren't assumed."
-expect_release_prints 4 2 0 3 'true true' true 0 '[0..10 -> 5..15]'
+expect_release_prints "$(cat tests/importers/every_call.expected)"

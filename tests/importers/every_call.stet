@@ -1,5 +1,5 @@
 // Uses each of the package's calls, and claims something that rests on what the package claims of
-// it. A new call belongs here too.
+// it. A new call belongs here too. What it should print is in every_call.expected.
 
 must only panic explicitly
 
@@ -88,14 +88,20 @@ fn bridge_twice(edit map: RangeMap, limit: Int) -> Size {
 
 fn main() {
   var map = single(Range(0, 10), Range(5, 15))
-  if common_length(Range(0, 10), 6, 20) is some(length) { Console.print("{length}") }
-  for found in [there_and_back(map, 2), first_source(map), back_through(map, map, 13)] {
-    if found is some(position) { Console.print("{position}") }
+  if common_length(Range(0, 10), 6, 20) is some(length) {
+    Console.print("0..10 and 6..20 have {length} in common")
   }
 
-  Console.print("{parts_start_with_range(map, Range(3, 12))} {chain_is_then(map, map)}")
-  Console.print("{list_is_its_own_map(map, [:cut(Range(7, 9))])}")
+  if there_and_back(map, 2) is some(source) { Console.print("2 goes there and back to {source}") }
+  if first_source(map) is some(source) { Console.print("the first source is {source}") }
+  if back_through(map, map, 13) is some(source) {
+    Console.print("13 goes back through the map twice to {source}")
+  }
+
+  Console.print("parts start with their range: {parts_start_with_range(map, Range(3, 12))}")
+  Console.print("a chain of two is `then`: {chain_is_then(map, map)}")
+  Console.print("a list is its own map: {list_is_its_own_map(map, [:cut(Range(7, 9))])}")
   edit_maps_nothing_new(edit map, :clear(Range(7, 9)))
-  Console.print("{bridge_twice(edit map, 2)}")
-  Console.print("{map}")
+  Console.print("a second bridging closes {bridge_twice(edit map, 2)} gaps")
+  Console.print("cleared and bridged: {map}")
 }

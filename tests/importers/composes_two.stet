@@ -1,4 +1,4 @@
-// Composes maps, in a program whose only claim isn't about them.
+// Composes two maps, in a program whose only claim isn't about them.
 
 import rangemap { Range, RangeMap }
 

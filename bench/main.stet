@@ -51,6 +51,14 @@ fn small_edits(edit rng: random.Rng, length: Int) -> List<Edit> {
   })
 }
 
+// Returns moves whose ends and destinations are anywhere on a line of the given length.
+fn wide_moves(edit rng: random.Rng, length: Int) -> List<Edit> {
+  List.filled_by(piece_count, _ => {
+    spots = List.filled_by(3, _ => rng.below(length)).sorted()
+    :move(Range(spots[0], spots[1]), spots[2])
+  })
+}
+
 // Returns a line that breaks at every tenth position.
 fn dashes() -> RangeMap {
   var map = RangeMap()
@@ -93,6 +101,9 @@ fn main() {
     for at in positions { edited.apply(:reverse(Range(at, at + 3))) }
   })
 
+  moves = wide_moves(edit rng, line.end)
+  moved = timed("the map of a million wide moves", () => RangeMap.of_edits(moves))
+
   var dashed = dashes()
   bridged = timed("bridging a million gaps", () => dashed.bridge_gaps(1))
 
@@ -100,5 +111,6 @@ fn main() {
   Console.print("there and back: {undone}")
   Console.print("{history.pieces().size} pieces are left after the cuts")
   Console.print("{own.pieces().size} in the map of the edits, {edited.pieces().size} reversed")
+  Console.print("{moved.pieces().size} in the map of the wide moves")
   Console.print("{bridged} gaps bridged: {dashed}")
 }

@@ -25,6 +25,7 @@ fn Batch.of(changes: [Edit]) -> Batch {
     proof single_describes(single, changes, place)
     waiting.push(single)
     while waiting is [.., early, late] and early.places.length() <= late.places.length() {
+      // However they're combined, the batches do all the edits so far.
       invariant describe_first(waiting, changes, place + 1)
 
       combine_last_two(edit waiting, proof_only(changes))
@@ -32,6 +33,7 @@ fn Batch.of(changes: [Edit]) -> Batch {
   }
 
   while waiting.size >= 2 {
+    // Together they do the whole list, so the last one left does it alone.
     invariant describe_first(waiting, changes, changes.size)
 
     combine_last_two(edit waiting, proof_only(changes))

@@ -45,10 +45,10 @@ fn RangeMap.bridges(self, limit: Int) -> List<Piece> {
   all = @pieces()
   for at, late in all {
     // There's a bridge for just those gaps so far that can have one.
+    invariant has_bridges_for(self, limit, all[..at], bridges)
     invariant fill_gaps_in_order(self, limit, bridges)
     invariant every bridge in bridges { at > 0 and bridge.from.end <= all[at - 1].from.start }
     invariant bridges.size == count_bridgeable(self, limit, all[..at])
-    invariant has_bridges_for(self, limit, all[..at], bridges)
 
     if at == 0 { continue }
     proof neighbors_decide(self, limit, all, at)
